@@ -1,5 +1,5 @@
 // A compiled font. A glyph's origin is where the pen is, on the top row of the line.
-import ./bitmap { Area, Bitmap, Point }
+import ./bitmap { Area, Bitmap }
 
 // These limits are the widths of the fields in a font file.
 pub const max_glyphs = 65_535
@@ -103,6 +103,10 @@ pub fn Font.assign(edit self, character: Char, id: GlyphId) {
   proved require id < @glyphs.size
 
   @characters[character] = id
+}
+
+pub fn Font.glyph_for(self, character: Char) -> read Glyph? {
+  @glyphs[try @characters.get(character)]
 }
 
 pub fn Kerning.has_classes_of(self, glyph: Glyph) -> Bool {

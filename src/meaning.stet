@@ -1,0 +1,52 @@
+// What a text looks like in a font. These definitions never run: the renderer is proved to draw
+// what they say, and the subsetter to preserve it.
+import ./font { Font, Glyph }
+
+pub spec fn can_draw(font: Font, text: [Char]) -> Bool {
+  every character in text { font.characters.has(character) }
+}
+
+// A glyph has ink wherever its own drawing or one of its parts does.
+pub spec fn glyph_ink(glyphs: [Glyph], id: Int, x: Int, y: Int) -> Bool {
+  decreases max(id, 0)
+
+  glyph = glyphs.get(id) else return false
+  glyph.drawing.has_ink(x, y) or any part in glyph.parts {
+    part.glyph < id and glyph_ink(glyphs, part.glyph, x - part.dx, y - part.dy)
+  }
+}
+
+pub spec fn letter_ink(font: Font, character: Char, x: Int, y: Int) -> Bool {
+  font.characters.get(character) is some(id) and glyph_ink(font.glyphs, id, x, y)
+}
+
+pub spec fn advance_of(font: Font, character: Char) -> Int {
+  id = font.characters.get(character) else return 0
+  Int(font.glyphs[id].advance)
+}
+
+// Two letters are only kerned if each has a class for its side of the pair.
+pub spec fn kerning_of(font: Font, left: Char, right: Char) -> Int {
+  left_id = font.characters.get(left) else return 0
+  right_id = font.characters.get(right) else return 0
+  row = font.glyphs[left_id].left_class else return 0
+  column = font.glyphs[right_id].right_class else return 0
+  Int(font.kerning.rows[row][column])
+}
+
+// Where the pen is for the letter at `index`. At `text.size`, that's the width of the text.
+pub spec fn pen_at(font: Font, text: [Char], index: Int) -> Int {
+  decreases max(index, 0)
+
+  if index <= 0 or index > text.size { return 0 }
+  previous = text[index - 1]
+  kerning = if index < text.size { kerning_of(font, previous, text[index]) } else { 0 }
+  pen_at(font, text, index - 1) + advance_of(font, previous) + kerning
+}
+
+// A text has ink wherever one of its letters does.
+pub spec fn text_ink(font: Font, text: [Char], x: Int, y: Int) -> Bool {
+  any index in 0..text.size {
+    letter_ink(font, text[index], x - pen_at(font, text, index), y)
+  }
+}
