@@ -1,0 +1,142 @@
+// Reads the text that a font is drawn in, which README.md describes. Names are looked up later, by
+// the compile module, so they can be used before they're defined.
+import ./characters
+import ./font { LineHeight, max_reach }
+
+pub data Mistake { line: Int, message: Text }
+
+pub type Name = letter(Char) | shape(Text)
+
+pub Name is Shown {
+  fn text(self) -> Text {
+    match self {
+      :letter(character) => characters.spelling_of(character)
+      :shape(name) => name
+    }
+  }
+}
+
+pub data Use { line: Int, name: Name, dx: i8, dy: i8 }
+
+// A letter or a shape, with the lines below it.
+pub data Definition {
+  line: Int,
+  names: List<Name>,
+  advance: u8? = none,
+  offset: (i8, i8)? = none,
+  rows: List<Text> = [],
+  parts: List<Use> = [],
+} where names.size > 0
+
+pub data Source { height: LineHeight, definitions: List<Definition> }
+
+pub fn parse(text: Str) -> Source fails Mistake {
+  var parser = Parser {}
+  for index, line in text.lines() {
+    words = line.words().list()
+    comment = words.find_where(word => word.starts_with("//")) else words.size
+    if comment == 0 { continue }
+    parser.read_line(index + 1, words[0], words[1..comment])
+  }
+
+  height = parser.height else fail Mistake { line: 1, message: "the font has no `height` line" }
+  Source { height, definitions: parser.definitions }
+}
+
+type Parser { height: LineHeight? = none, definitions: List<Definition> = [] }
+
+fn Parser.read_line(edit self, line: Int, keyword: Str, operands: [Str]) {
+  match keyword {
+    "height" => {
+      [rows] = operands else fail expected(line, "height ROWS")
+      if @height is not none { fail repeated(line, keyword) }
+      @height = number(line, rows, 1, max_reach + 1)
+    }
+    "letter" => {
+      if operands.is_empty() { fail expected(line, "letter CHARACTER...") }
+      names = operands.map(word => Name.letter(character(line, word)))
+      @definitions.push(Definition { line, names })
+    }
+    "shape" => {
+      [word] = operands else fail expected(line, "shape NAME")
+      name = parse_name(line, word)
+      if name is :letter(_) {
+        fail Mistake { line, message: "`{word}` names a letter, so a shape needs a longer name" }
+      }
+
+      @definitions.push(Definition { line, names: [name] })
+    }
+    "advance" => {
+      [pixels] = operands else fail expected(line, "advance PIXELS")
+      edit definition = @definitions.last() else fail stray(line)
+      if definition.advance is not none { fail repeated(line, keyword) }
+      definition.advance = u8(number(line, pixels, 0, 255))
+    }
+    "offset" => {
+      [x, y] = operands else fail expected(line, "offset X Y")
+      edit definition = @definitions.last() else fail stray(line)
+      if definition.offset is not none { fail repeated(line, keyword) }
+      definition.offset = (distance(line, x), distance(line, y))
+    }
+    "use" => {
+      (word, dx, dy) = match operands {
+        [name] => (name, i8(0), i8(0))
+        [name, x, y] => (name, distance(line, x), distance(line, y))
+        else => fail expected(line, "use NAME [X Y]")
+      }
+
+      edit definition = @definitions.last() else fail stray(line)
+      definition.parts.push(Use { line, name: parse_name(line, word), dx, dy })
+    }
+    else => @read_row(line, keyword, operands)
+  }
+}
+
+fn Parser.read_row(edit self, line: Int, row: Str, rest: [Str]) {
+  if not row.starts_with("#") and not row.starts_with(".") {
+    fail Mistake { line, message: "`{row}` isn't a keyword or a row of pixels" }
+  }
+
+  if not rest.is_empty() or not row.bytes.all(pixel => pixel is '#' | '.') {
+    fail Mistake { line, message: "a row of pixels has only # and ., and a comment begins with //" }
+  }
+
+  edit definition = @definitions.last() else fail stray(line)
+  if definition.rows.first() is some(first) and first.size != row.size {
+    fail Mistake { line, message: "this row is {row.size} wide, but the first is {first.size}" }
+  }
+
+  definition.rows.push(row)
+}
+
+fn parse_name(line: Int, word: Str) -> Name {
+  if word.char_count() == 1 or word.starts_with("U+") {
+    :letter(character(line, word))
+  } else {
+    :shape(word)
+  }
+}
+
+fn character(line: Int, word: Str) -> Char {
+  characters.parse(word)
+    else fail Mistake { line, message: "`{word}` isn't one character, or a code such as U+00E9" }
+}
+
+fn number(line: Int, word: Str, low: Int, high: Int) -> Int {
+  claim if succeeds { low <= result <= high }
+
+  if word.to_int() is some(value) and low <= value <= high { return value }
+  fail Mistake { line, message: "`{word}` isn't a whole number from {low} to {high}" }
+}
+
+fn distance(line: Int, word: Str) -> i8 { i8(number(line, word, -max_reach, max_reach)) }
+
+fn expected(line: Int, form: Str) -> Mistake { Mistake { line, message: "expected `{form}`" } }
+
+fn repeated(line: Int, keyword: Str) -> Mistake {
+  Mistake { line, message: "`{keyword}` was already given" }
+}
+
+fn stray(line: Int) -> Mistake {
+  Mistake { line, message: "this belongs below a `letter` or a `shape` line" }
+}

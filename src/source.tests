@@ -1,0 +1,68 @@
+test "every kind of line" {
+  text = """
+    // A sample.
+    height 3
+
+    letter / U+2044  // A slash doesn't begin a comment.
+      advance 4
+      offset -1 2
+      .#
+      #.
+    shape wide_slash
+      use /
+      use wide_slash 1 -127
+    """
+  slash = Definition {
+    line: 4,
+    names: [:letter('/'), :letter('\u{2044}')],
+    advance: 4,
+    offset: (-1, 2),
+    rows: [".#", "#."],
+  }
+
+  wide_slash = Definition {
+    line: 9,
+    names: [:shape("wide_slash")],
+    parts: [
+      Use { line: 10, name: :letter('/'), dx: 0, dy: 0 },
+      Use { line: 11, name: :shape("wide_slash"), dx: 1, dy: -127 },
+    ],
+  }
+
+  expect parse(text) == Source { height: 3, definitions: [slash, wide_slash] }
+}
+
+test "a file from Windows reads the same" {
+  expect parse("\u{feff}height 3\r\nletter a\r\n\t#\r\n") == parse("height 3\nletter a\n#")
+}
+
+fn complaint(text: Str) -> Text {
+  _ = parse(text) catch mistake { return "{mistake.line}: {mistake.message}" }
+  "accepted"
+}
+
+test complaint {
+  ""                                 => "1: the font has no `height` line"
+  "height"                           => "1: expected `height ROWS`"
+  "height 0"                         => "1: `0` isn't a whole number from 1 to 128"
+  "height 129"                       => "1: `129` isn't a whole number from 1 to 128"
+  "height 128"                       => "accepted"
+  "height 1\nheight 1"               => "2: `height` was already given"
+  "letter"                           => "1: expected `letter CHARACTER...`"
+  "letter ab"                        => "1: `ab` isn't one character, or a code such as U+00E9"
+  "shape a b"                        => "1: expected `shape NAME`"
+  "shape é"                          => "1: `é` names a letter, so a shape needs a longer name"
+  "glyph a"                          => "1: `glyph` isn't a keyword or a row of pixels"
+  "##"                               => "1: this belongs below a `letter` or a `shape` line"
+  "advance 1"                        => "1: this belongs below a `letter` or a `shape` line"
+  "letter a\nadvance 256"            => "2: `256` isn't a whole number from 0 to 255"
+  "letter a\nadvance 1\nadvance 1"   => "3: `advance` was already given"
+  "letter a\noffset 1"               => "2: expected `offset X Y`"
+  "letter a\noffset 1 1\noffset 1 1" => "3: `offset` was already given"
+  "letter a\nuse b 1"                => "2: expected `use NAME [X Y]`"
+  "letter a\nuse b 0 -128"           => "2: `-128` isn't a whole number from -127 to 127"
+  "letter a\nuse U+D800"             => "2: `U+D800` isn't one character, or a code such as U+00E9"
+  "letter a\n##\n#"                  => "3: this row is 1 wide, but the first is 2"
+  "letter a\n#x"                     => "2: a row of pixels has only # and ., and a comment begins with //"
+  "letter a\n# #"                    => "2: a row of pixels has only # and ., and a comment begins with //"
+}
