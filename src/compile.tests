@@ -1,0 +1,81 @@
+import ./bitmap { Area }
+import ./render { Renderer }
+import ./terminal_art { as_ascii }
+
+fn drawn(font: Font, text: Str) -> Text { as_ascii(Renderer(font).draw(text.char_list()).image) }
+
+fn complaint(text: Str) -> Text {
+  _ = compile("height 3\n{text}") catch mistake { return "{mistake.line}: {mistake.message}" }
+  "accepted"
+}
+
+test "a drawing is cropped to its ink, and stays where it was drawn" {
+  font = compile("height 3\nletter a\n....\n.#..\n..#.")
+  expect font.glyphs[0].drawing.area == Area { left: 1, top: 1, right: 3, bottom: 3 }
+  expect drawn(font, "aa") == "........\n.#...#..\n..#...#.\n"
+}
+
+test "a letter is assembled from parts that are defined later, and advances as the first does" {
+  font = compile("""
+    height 3
+    letter ế
+      use ê
+      use dot 2 0
+    letter ê
+      use e
+      use dot 0 1
+    letter e е
+      offset 0 2
+      ##.
+    shape dot
+      #
+    """)
+  expect drawn(font, "ếêе") == "..#......\n#..#.....\n##.##.##.\n"
+  expect font.glyphs.size == 4 and font.characters.size == 4
+}
+
+fn advance(lines: Str) -> u8 { compile("height 1\nletter a\n{lines}").glyphs[0].advance }
+
+test advance {
+  "#.."              => 3
+  "advance 7\n#.."   => 7
+  "advance 4"        => 4
+  "offset -1 0\n#.." => 2
+  "offset -5 0\n#.." => 0
+}
+
+test complaint {
+  "letter a\nuse a"                                     => "2: `a` is assembled from itself: a -> a"
+  "shape up\nuse on\nshape on\nuse up"                  => "2: `up` is assembled from itself: up -> on -> up"
+  "letter a\nuse b\nletter b\nuse c\nletter c d\nuse b" => "4: `b` is assembled from itself: b -> c -> b"
+  "letter a b\n#\nuse b"                                => "2: `a` is assembled from itself: a -> a"
+  "letter a\nuse acute"                                 => "3: `acute` isn't defined"
+  "letter a\n#\nletter U+0061\n#"                       => "4: `a` was already defined on line 2"
+  "letter U+0020"                                       => "2: `U+0020` needs pixels, a `use` or an `advance`"
+  "letter a\noffset 127 0\n.#"                          => "2: `a` has ink more than 127 pixels from its origin"
+  "letter a\n{".".repeat(256)}"                         => "2: `a` is too wide for an advance of at most 255"
+}
+
+type Node = Int where 0 <= it < 5
+
+test "a source is rejected exactly when something is assembled from itself" (
+  uses: List<(Node, Node)>,
+) {
+  var text = ""
+  for node in 0..5 {
+    text.add("letter {node}\n#\n")
+    for (_, part) in uses.filter(((user, _)) => user == node) { text.add("use {part}\n") }
+  }
+
+  // Among five letters, only a loop allows a walk of five steps.
+  var ends = Set.of([0, 1, 2, 3, 4])
+  for _ in 0..5 {
+    ends = Set.of(uses.filter(((user, _)) => ends.has(user)).map(edge => Int(edge.1)))
+  }
+
+  if ends.is_empty() {
+    expect complaint(text) == "accepted"
+  } else {
+    expect complaint(text).contains("is assembled from itself")
+  }
+}
