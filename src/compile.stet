@@ -1,18 +1,23 @@
 // Turns a source into a font: looks up names, crops drawings and puts parts before their users.
 import graph
 import ./bitmap { Bitmap }
-import ./font { Font, Glyph, GlyphId, Part }
-import ./source { Definition, Mistake, Name }
+import ./font { Class, Font, Glyph, GlyphId, Kerning, Part, max_classes }
+import ./source { Definition, Kern, Membership, Mistake, Name }
 
 // The position of each name's definition in the source.
 type Directory { positions: Map<Name, Int> }
+
+// The kerning classes for one side of a pair, by their names and by their members' positions.
+type Classes { side: Text, named: Map<Text, Class> = Map(), members: Map<Int, Class> = Map() }
 
 pub fn compile(text: Str) -> Font fails Mistake {
   parsed = source.parse(text)
   definitions = parsed.definitions
   directory = Directory(definitions)
+  left = Classes("left", parsed.left, directory)
+  right = Classes("right", parsed.right, directory)
 
-  var font = Font(parsed.height)
+  var font = Font(parsed.height, kerning_table(parsed.kerns, left, right))
   var ids = List<GlyphId?>.filled(definitions.size, none)
   for position in parts_first(definitions, directory) {
     definition = definitions[position]
@@ -21,7 +26,14 @@ pub fn compile(text: Str) -> Font fails Mistake {
       Part { glyph, dx: part.dx, dy: part.dy }
     })
 
-    glyph = Glyph { advance: advance_of(definition, parts, font), drawing: crop(definition), parts }
+    glyph = Glyph {
+      advance: advance_of(definition, parts, font),
+      drawing: crop(definition),
+      parts,
+      left_class: left.members.get(position),
+      right_class: right.members.get(position),
+    }
+
     id = font.add_glyph(glyph) catch refusal { fail mistake_in(definition, refusal.message) }
     ids[position] = id
     for name in definition.names {
@@ -88,6 +100,50 @@ fn advance_of(definition: Definition, parts: [Part], font: Font) -> u8 {
 
   first = parts.first() else fail mistake_in(definition, "needs pixels, a `use` or an `advance`")
   font.glyphs[first.glyph].advance
+}
+
+fn Classes.new(side: Str, memberships: [Membership], directory: Directory) -> Classes {
+  var classes = Classes { side }
+  for membership in memberships {
+    line = membership.line
+    class = classes.named.get(membership.class)
+      else Class.of(classes.named.size)
+      else fail Mistake { line, message: "a font can hold only {max_classes} {side} classes" }
+    classes.named[membership.class] = class
+
+    for letter in membership.letters {
+      name = Name.letter(letter)
+      position = directory.find(name, line)
+      if classes.members.get(position) is some(other) and other != class {
+        fail Mistake { line, message: "`{name}` is already in another {side} class" }
+      }
+
+      classes.members[position] = class
+    }
+  }
+
+  classes
+}
+
+fn Classes.find(self, name: Str, line: Int) -> Class {
+  @named.get(name) else fail Mistake { line, message: "there's no {@side} class `{name}`" }
+}
+
+fn kerning_table(kerns: [Kern], left: Classes, right: Classes) -> Kerning {
+  var rows = List.filled(left.named.size, List.filled(right.named.size, i8(0)))
+  var lines = Map<(Class, Class), Int>()
+  for kern in kerns {
+    row = left.find(kern.left_class, kern.line)
+    column = right.find(kern.right_class, kern.line)
+    if lines.get((row, column)) is some(first) {
+      fail Mistake { line: kern.line, message: "this pair was already kerned on line {first}" }
+    }
+
+    lines[(row, column)] = kern.line
+    rows[row][column] = kern.pixels
+  }
+
+  Kerning { column_count: u8(right.named.size), rows }
 }
 
 fn mistake_in(definition: Definition, problem: Str) -> Mistake {

@@ -34,6 +34,37 @@ test "a letter is assembled from parts that are defined later, and advances as t
   expect font.glyphs.size == 4 and font.characters.size == 4
 }
 
+test "a pair is kerned by its classes, in that order only" {
+  font = compile("""
+    height 1
+    kern bars dots -2
+    left bars -
+    left bars =
+    right dots .
+    letter -
+      ##...
+    letter =
+      ###...
+    letter .
+      #..
+    letter :
+      use .
+    """)
+  expect drawn(font, "-.") == "##.#..\n" and drawn(font, "=.") == "###.#..\n"
+  expect drawn(font, ".-") == "#..##...\n"
+  expect drawn(font, "-:") == "##...#..\n"  // A letter doesn't take its part's classes.
+}
+
+test "a side has room for 255 classes" {
+  var text = ""
+  for n in 0..255 {
+    text.add("letter U+{n}\n#\nleft c{n} U+{n}\nright c{n} U+{n}\n")
+  }
+
+  expect complaint("{text}kern c254 c254 1") == "accepted"
+  expect complaint("{text}right more U+0") == "1022: a font can hold only 255 right classes"
+}
+
 fn advance(lines: Str) -> u8 { compile("height 1\nletter a\n{lines}").glyphs[0].advance }
 
 test advance {
@@ -51,6 +82,13 @@ test complaint {
   "letter a b\n#\nuse b"                                => "2: `a` is assembled from itself: a -> a"
   "letter a\nuse acute"                                 => "3: `acute` isn't defined"
   "letter a\n#\nletter U+0061\n#"                       => "4: `a` was already defined on line 2"
+  "left round o"                                        => "2: `o` isn't defined"
+  "letter a b\n#\nleft x a\nleft y b"                   => "5: `b` is already in another left class"
+  "letter a b\n#\nleft x a b\nright y a"                => "accepted"
+  "letter a\n#\nleft x a\nkern x x 1"                   => "5: there's no right class `x`"
+  "letter a\n#\nright x a\nkern x x 1"                  => "5: there's no left class `x`"
+  "letter a\n#\nleft x a\nright x a\nkern x x 0\nkern x x 1" => "7: this pair was already kerned on line 6"
+  "letter a\n#\nletter b\n{"use a\n".repeat(256)}"      => "4: `b` has more than 255 parts"
   "letter U+0020"                                       => "2: `U+0020` needs pixels, a `use` or an `advance`"
   "letter a\noffset 127 0\n.#"                          => "2: `a` has ink more than 127 pixels from its origin"
   "letter a\n{".".repeat(256)}"                         => "2: `a` is too wide for an advance of at most 255"
@@ -58,9 +96,7 @@ test complaint {
 
 type Node = Int where 0 <= it < 5
 
-test "a source is rejected exactly when something is assembled from itself" (
-  uses: List<(Node, Node)>,
-) {
+test "a loop is reported exactly when there is one" (uses: List<(Node, Node)>) {
   var text = ""
   for node in 0..5 {
     text.add("letter {node}\n#\n")
@@ -73,9 +109,11 @@ test "a source is rejected exactly when something is assembled from itself" (
     ends = Set.of(uses.filter(((user, _)) => ends.has(user)).map(edge => Int(edge.1)))
   }
 
-  if ends.is_empty() {
-    expect complaint(text) == "accepted"
-  } else {
+  if not ends.is_empty() {
     expect complaint(text).contains("is assembled from itself")
+  } else if [0, 1, 2, 3, 4].any(node => uses.count(((user, _)) => user == node) > 255) {
+    expect complaint(text).ends_with("has more than 255 parts")
+  } else {
+    expect complaint(text) == "accepted"
   }
 }

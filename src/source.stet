@@ -28,7 +28,18 @@ pub data Definition {
   parts: List<Use> = [],
 } where names.size > 0
 
-pub data Source { height: LineHeight, definitions: List<Definition> }
+// A `left` or a `right` line, which adds letters to a kerning class for that side of a pair.
+pub data Membership { line: Int, class: Text, letters: List<Char> }
+
+pub data Kern { line: Int, left_class: Text, right_class: Text, pixels: i8 }
+
+pub data Source {
+  height: LineHeight,
+  definitions: List<Definition>,
+  left: List<Membership> = [],
+  right: List<Membership> = [],
+  kerns: List<Kern> = [],
+}
 
 pub fn parse(text: Str) -> Source fails Mistake {
   var parser = Parser {}
@@ -40,10 +51,22 @@ pub fn parse(text: Str) -> Source fails Mistake {
   }
 
   height = parser.height else fail Mistake { line: 1, message: "the font has no `height` line" }
-  Source { height, definitions: parser.definitions }
+  Source {
+    height,
+    definitions: parser.definitions,
+    left: parser.left,
+    right: parser.right,
+    kerns: parser.kerns,
+  }
 }
 
-type Parser { height: LineHeight? = none, definitions: List<Definition> = [] }
+type Parser {
+  height: LineHeight? = none,
+  definitions: List<Definition> = [],
+  left: List<Membership> = [],
+  right: List<Membership> = [],
+  kerns: List<Kern> = [],
+}
 
 fn Parser.read_line(edit self, line: Int, keyword: Str, operands: [Str]) {
   match keyword {
@@ -88,6 +111,13 @@ fn Parser.read_line(edit self, line: Int, keyword: Str, operands: [Str]) {
       edit definition = @definitions.last() else fail stray(line)
       definition.parts.push(Use { line, name: parse_name(line, word), dx, dy })
     }
+    "left" => @left.push(membership(line, keyword, operands))
+    "right" => @right.push(membership(line, keyword, operands))
+    "kern" => {
+      [left_class, right_class, pixels] =
+        operands else fail expected(line, "kern LEFT RIGHT PIXELS")
+      @kerns.push(Kern { line, left_class, right_class, pixels: distance(line, pixels) })
+    }
     else => @read_row(line, keyword, operands)
   }
 }
@@ -107,6 +137,11 @@ fn Parser.read_row(edit self, line: Int, row: Str, rest: [Str]) {
   }
 
   definition.rows.push(row)
+}
+
+fn membership(line: Int, side: Str, operands: [Str]) -> Membership {
+  if operands.size < 2 { fail expected(line, "{side} CLASS CHARACTER...") }
+  Membership { line, class: operands[0], letters: operands[1..].map(word => character(line, word)) }
 }
 
 fn parse_name(line: Int, word: Str) -> Name {

@@ -1,4 +1,4 @@
-test "every kind of line" {
+test "every kind of line in a definition" {
   text = """
     // A sample.
     height 3
@@ -52,6 +52,10 @@ test complaint {
   "letter ab"                        => "1: `ab` isn't one character, or a code such as U+00E9"
   "shape a b"                        => "1: expected `shape NAME`"
   "shape é"                          => "1: `é` names a letter, so a shape needs a longer name"
+  "left round"                       => "1: expected `left CLASS CHARACTER...`"
+  "right round oe"                   => "1: `oe` isn't one character, or a code such as U+00E9"
+  "kern a b"                         => "1: expected `kern LEFT RIGHT PIXELS`"
+  "kern a b 0.5"                     => "1: `0.5` isn't a whole number from -127 to 127"
   "glyph a"                          => "1: `glyph` isn't a keyword or a row of pixels"
   "##"                               => "1: this belongs below a `letter` or a `shape` line"
   "advance 1"                        => "1: this belongs below a `letter` or a `shape` line"
