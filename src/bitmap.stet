@@ -57,6 +57,12 @@ pub fn Bitmap.blank(area: Area) -> Bitmap {
   Bitmap { area, bits: List.filled((area.width() * area.height() + 7) / 8, u8(0)) }
 }
 
+pub fn Bitmap.of_bits(area: Area, bits: [u8]) -> Bitmap {
+  proved require bits.size == ((area.right - area.left) * (area.bottom - area.top) + 7) / 8
+
+  Bitmap { area, bits }
+}
+
 pub spec fn Bitmap.has_ink(self, x: Int, y: Int) -> Bool {
   opaque
 

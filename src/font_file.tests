@@ -40,3 +40,63 @@ test range_count {
   "a e"   => 1  // Three empty slots take less room than a range.
   "a f"   => 2
 }
+
+test "a file reads back as the font that was written" {
+  expect decode(sealed(sample_body)) == compile(sample_source)
+
+  font = compile(
+    each(
+      "height 1",
+      "height 128\nletter U+0 U+D7FF U+E000 U+10FFFF\nadvance 255",
+      "height 1\nletter a\noffset -127 -127\n{"{"#".repeat(255)}\n".repeat(255)}",
+      "height 1\nletter a\n#\nleft x a",
+      "height 1\nletter a\n#\nright x a",
+    )
+  )
+  expect decode(encode(font)) == font
+}
+
+test "a file that's cut short, or has a bit flipped, is refused" {
+  file = sealed(sample_body)
+  for at in 0..file.size {
+    expect decode(file[..at]) fails _
+    for bit in 0..8 {
+      var flipped = copy file
+      flipped[at] ^= u8(1) << bit
+      expect decode(flipped) fails _
+    }
+  }
+}
+
+// Changes one byte of the sample, and gives it the right checksum.
+fn complaint(at: Int, byte: u8) -> Text {
+  var body = copy sample_body
+  if at == body.size { body.push(byte) } else { body[at] = byte }
+  _ = decode(sealed(body)) catch problem { return problem.text().trim_prefix("it's damaged: ") }
+  "accepted"
+}
+
+test complaint {
+  0, 'b'   => "it isn't a font file (`bitfont build` makes one from a source)"
+  4, 2     => "it's in version 2 of the format, and not version 1"
+  5, 0     => "its line height is impossible"
+  13, 0xff => "a table is cut short"
+  22, 1    => "its ranges are out of order"
+  26, 0x63 => "its ranges are out of order"
+  26, 0x64 => "accepted"
+  27, 0xd8 => "a range has a code that isn't a character"
+  30, 0    => "its ranges are out of order"
+  34, 2    => "a character's glyph doesn't exist"
+  47, 127  => "glyph 0 has ink more than 127 pixels from its origin"
+  52, 1    => "glyph 0 is in a class that the kerning table lacks"
+  54, 0    => "a glyph's data is out of place"
+  69, 1    => "glyph 1 has a part that doesn't come before it"
+  73, 0    => "it has bytes that no glyph uses"
+}
+
+test "whatever is accepted can be written again" (changes: List<(u8, u8)>) {
+  var body = copy sample_body
+  for (at, byte) in changes.first_items(3) { body[Int(at) % sample_body.size] = byte }
+  font = decode(sealed(body)) catch _ { return }
+  expect decode(encode(font)) == font
+}
