@@ -109,6 +109,15 @@ pub fn Font.glyph_for(self, character: Char) -> read Glyph? {
   @glyphs[try @characters.get(character)]
 }
 
+// The characters of `text` that the font lacks, in the order of their codes.
+pub fn Font.lacking(self, text: [Char]) -> List<Char> {
+  claim every character: Char {
+    result.has(character) == (text.has(character) and not @characters.has(character))
+  }
+
+  Set.of(text.filter(character => not @characters.has(character))).keys().sorted()
+}
+
 pub fn Kerning.has_classes_of(self, glyph: Glyph) -> Bool {
   (glyph.left_class is not some(row) or row < @rows.size)
     and (glyph.right_class is not some(column) or column < @column_count)

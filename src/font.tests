@@ -51,3 +51,9 @@ test "a pair is kerned by the left glyph's row and the right glyph's column" {
   expect font.add_glyph(Glyph { ..dot, left_class: 2 }) fails :unknown_class
   expect font.add_glyph(Glyph { ..dot, right_class: 2 }) fails :unknown_class
 }
+
+test "each lacking character is listed once, in order" {
+  var font = Font(8)
+  font.assign('a', font.add_glyph(dot))
+  expect font.lacking("nab an".char_list()) == [' ', 'b', 'n']
+}

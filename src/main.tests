@@ -1,0 +1,95 @@
+// These tests run the real main on a simulated machine.
+import server/scenarios {
+  CommandResult, check_all_or_nothing, check_concurrent, read_file, read_file_bytes, run_command,
+  write_file,
+}
+
+const source = """
+  height 3
+  letter l
+    #..
+    #..
+    #..
+  letter o
+    offset 0 1
+    ##.
+    ##.
+  letter ó
+    use o
+    use acute 1 0
+  shape acute
+    #
+  letter -
+    offset 0 1
+    ##.
+  left tall l
+  right round o
+  kern tall round -1
+  """
+
+// Runs a test's commands on a machine that has that source in full.txt, and its font in full.
+fn with_tool(scene: fn()) {
+  scenarios.run(main, autostart: false, files: [("full.txt", source)], () => {
+    expect run_command("build full.txt -o full")
+      == CommandResult { stderr: "4 characters, 5 glyphs, 1 kerning pair, 131 bytes\n" }
+    scene()
+  })
+}
+
+fn failure(message: Str) -> CommandResult {
+  CommandResult { exit_code: 2, stderr: "bitfont: {message}\n" }
+}
+
+test "render draws its arguments, or else standard input" with scenarios {
+  with_tool(() => {
+    expect run_command("render full --ascii lol ló")
+      == CommandResult { stdout: "#....#..\n#.##.#..\n#.##.#..\n#...#.\n#..##.\n#..##.\n" }
+    expect run_command("render full -o") == CommandResult { stdout: "▄▄ ▄▄\n   ▀▀\n" }
+    expect run_command("render full", input: "\u{feff}lo\r\n\r\nl")
+      == CommandResult { stdout: "█ ▄▄\n▀ ▀▀\n\n\n█\n▀\n" }
+    expect run_command("render full", input: [0xff]) == failure("the text to draw isn't UTF-8")
+  })
+}
+
+test "render draws a box for a character that the font lacks, and says so" with scenarios {
+  with_tool(() => {
+    expect run_command("render full", input: "x\u{1b}") == CommandResult {
+      stdout: "██ ██\n▀▀ ▀▀\n",
+      stderr: "bitfont: warning: the font lacks U+001B x\n",
+    }
+  })
+}
+
+test "a mistake in the source is named, and leaves the old font alone" with scenarios {
+  with_tool(() => {
+    before = read_file_bytes("full")
+    write_file("loop.txt", "height 1\nletter a\nuse b\nletter b\nuse a")
+    expect run_command("build loop.txt -o full")
+      == failure("loop.txt:2: `a` is assembled from itself: a -> b -> a")
+    expect read_file_bytes("full") == before
+  })
+}
+
+test "files that can't be used" with scenarios {
+  with_tool(() => {
+    expect run_command("build absent -o full") == failure("absent: no such file or folder")
+    expect run_command("render full.txt o")
+      == failure("full.txt: it isn't a font file (`bitfont build` makes one from a source)")
+    expect run_command("build full.txt -o ./full.txt") == failure("--out would replace an input")
+    expect read_file("full.txt") == source
+  })
+}
+
+test "whatever fails during a build, the font is the old one or the new one" with scenarios {
+  with_tool(() => {
+    write_file("new.txt", "height 1\nletter o\n#")
+    check_all_or_nothing("build new.txt -o full", reads: ["render full o"])
+  })
+}
+
+test "a font can be drawn while it's being rebuilt" with scenarios {
+  with_tool(() => {
+    write_file("new.txt", "height 1\nletter o\n#")
+    check_concurrent("build new.txt -o full", "render full o")
+  })
+}
