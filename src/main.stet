@@ -1,6 +1,7 @@
 // The command line, and all that reads or writes files.
 import cli
 import io
+import printf
 import system
 import ./characters
 import ./compile { compile }
@@ -8,11 +9,15 @@ import ./font { Font }
 import ./font_file
 import ./render { Renderer }
 import ./terminal_art
+import ./usage { Usage }
 
 // Builds binary bitmap fonts, and cuts them down to the characters that a product needs.
 type Command =
-  | build(source: cli.File, Build)                           // compile letters drawn as text
+  | build(source: cli.File, Build)  // compile letters drawn as text
   | render(font: cli.File, text: List<cli.AnyText>, Render)  // draw each TEXT, or standard input
+  | missing(font: cli.File, strings: Files)  // list the characters that the font lacks
+
+type Files = List<cli.File> where it.size > 0
 
 data Build {
   out: cli.File,  // the font to write
@@ -44,6 +49,7 @@ fn run(command: Command) -> u8 {
   match command {
     :build(source, options) => build(source, options.out.path())
     :render(font, texts, options) => render(font, texts, options.ascii)
+    :missing(font, strings) => if not list_missing(font, strings) { return 1 }
   }
 
   0
@@ -79,6 +85,27 @@ fn render(font_name: cli.File, texts: [cli.AnyText], is_ascii: Bool) {
       add(if is_ascii { terminal_art.as_ascii(image) } else { terminal_art.as_blocks(image) })
     }
   })
+}
+
+// Returns whether the font has every character.
+fn list_missing(font_name: cli.File, strings: [cli.File]) -> Bool {
+  font = load(font_name)
+  usage = read_strings(strings)
+  lacking = font.lacking(usage.characters())
+  io.with_stdout(add => {
+    for character in lacking { add("{usage.describe(character)}\n") }
+  })
+
+  lacking.is_empty()
+}
+
+fn read_strings(files: [cli.File]) -> Usage {
+  var usage = Usage()
+  for file in files {
+    usage.add(printf.replace_control_chars(file.text()), io.read_text(file.path()))
+  }
+
+  usage
 }
 
 fn load(file: cli.File) -> Font {
