@@ -94,9 +94,22 @@ pub fn Font.add_glyph(edit self, take glyph: Glyph) -> GlyphId fails Refusal {
     if not is_within_reach(area) { fail :out_of_reach }
   }
 
+  @add_checked_glyph(glyph, area)
+}
+
+// For a glyph that's known to fit, such as one from another font.
+pub fn Font.add_checked_glyph(edit self, take glyph: Glyph, area: Area) -> GlyphId {
+  proved require @glyphs.size < max_glyphs and glyph.parts.size <= max_parts
+  proved require @kerning.has_classes_of(glyph)
+  proved require is_within_reach(glyph.drawing.area) and is_within_reach(area)
+  proved require area.holds(glyph.drawing.area, 0, 0)
+  proved require every part in glyph.parts {
+    part.glyph < @glyphs.size and area.holds(@bounds[part.glyph], part.dx, part.dy)
+  }
+
   @glyphs.push(glyph)
   @bounds.push(area)
-  id
+  @glyphs.size - 1
 }
 
 pub fn Font.assign(edit self, character: Char, id: GlyphId) {

@@ -8,12 +8,14 @@ import ./compile { compile }
 import ./font { Font }
 import ./font_file
 import ./render { Renderer }
+import ./subset { subset }
 import ./terminal_art
 import ./usage { Usage }
 
 // Builds binary bitmap fonts, and cuts them down to the characters that a product needs.
 type Command =
   | build(source: cli.File, Build)  // compile letters drawn as text
+  | subset(font: cli.File, strings: Files, Subset)  // keep only what the strings need
   | render(font: cli.File, text: List<cli.AnyText>, Render)  // draw each TEXT, or standard input
   | missing(font: cli.File, strings: Files)  // list the characters that the font lacks
 
@@ -23,12 +25,18 @@ data Build {
   out: cli.File,  // the font to write
 }
 
+data Subset {
+  out: cli.File,            // the font to write
+  keep: List<cli.AnyText>,  // keep these characters too, such as digits
+}
+
 data Render {
   ascii: Bool,  // draw each pixel as # or .
 }
 
 Command is cli.Cli
 Build is cli.Cli { out as "-o --out FONT" }
+Subset is cli.Cli { out as "-o --out FONT", keep as "--keep TEXT" }
 
 // Ends the run with exit code 2.
 data Failure { message: Text }
@@ -48,6 +56,7 @@ fn main() -> u8 {
 fn run(command: Command) -> u8 {
   match command {
     :build(source, options) => build(source, options.out.path())
+    :subset(font, strings, options) => cut_down(font, strings, options.keep, options.out.path())
     :render(font, texts, options) => render(font, texts, options.ascii)
     :missing(font, strings) => if not list_missing(font, strings) { return 1 }
   }
@@ -66,15 +75,25 @@ fn build(source: cli.File, out: Path) {
   io.print_error(summary(font, size))
 }
 
+fn cut_down(font_name: cli.File, strings: [cli.File], extra: [cli.AnyText], out: Path) {
+  refuse_to_replace(font_name.path(), out)
+  for file in strings { refuse_to_replace(file.path(), out) }
+
+  full = load(font_name)
+  var usage = read_strings(strings)
+  usage.add("--keep", lines_of(extra))
+  wanted = usage.characters()
+  warn_of(full.lacking(wanted))
+
+  small = subset(full, Set.of(wanted))
+  size = save(small, out)
+  io.print_error("from  {summary(full, font_file.encode(full).size)}")
+  io.print_error("to    {summary(small, size)}")
+}
+
 fn render(font_name: cli.File, texts: [cli.AnyText], is_ascii: Bool) {
   font = load(font_name)
-  input = if texts.is_empty() {
-    io.read_stdin()
-  } else {
-    system.raw_name_bytes(texts.map(text => "{text.text()}\n").join(""))
-  }
-
-  text = input.utf8() else fail Failure { message: "the text to draw isn't UTF-8" }
+  text = if texts.is_empty() { as_text(io.read_stdin()) } else { lines_of(texts) }
   lines = text.lines().map(line => line.char_list())
   warn_of(font.lacking(lines.flatten()))
 
@@ -106,6 +125,14 @@ fn read_strings(files: [cli.File]) -> Usage {
   }
 
   usage
+}
+
+fn lines_of(arguments: [cli.AnyText]) -> Text {
+  as_text(system.raw_name_bytes(arguments.map(argument => "{argument.text()}\n").join("")))
+}
+
+fn as_text(bytes: [u8]) -> Text {
+  bytes.utf8() else fail Failure { message: "the text isn't UTF-8" }
 }
 
 fn load(file: cli.File) -> Font {

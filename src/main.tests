@@ -47,7 +47,7 @@ test "render draws its arguments, or else standard input" with scenarios {
     expect run_command("render full -o") == CommandResult { stdout: "▄▄ ▄▄\n   ▀▀\n" }
     expect run_command("render full", input: "\u{feff}lo\r\n\r\nl")
       == CommandResult { stdout: "█ ▄▄\n▀ ▀▀\n\n\n█\n▀\n" }
-    expect run_command("render full", input: [0xff]) == failure("the text to draw isn't UTF-8")
+    expect run_command("render full", input: [0xff]) == failure("the text isn't UTF-8")
   })
 }
 
@@ -57,6 +57,24 @@ test "render draws a box for a character that the font lacks, and says so" with 
       stdout: "██ ██\n▀▀ ▀▀\n",
       stderr: "bitfont: warning: the font lacks U+001B x\n",
     }
+  })
+}
+
+test "a subset draws its strings as the full font does, and has no other letters" with scenarios {
+  with_tool(() => {
+    write_file("en", "ó\n")
+    write_file("de", "óx\n")
+    expect run_command("subset full en de --keep l -o small") == CommandResult {
+      stderr: """
+        bitfont: warning: the font lacks x
+        from  4 characters, 5 glyphs, 1 kerning pair, 131 bytes
+        to    2 characters, 4 glyphs, 0 kerning pairs, 101 bytes
+
+        """,
+    }
+
+    expect run_command("render small lól") == run_command("render full lól")
+    expect run_command("render small o-").stderr == "bitfont: warning: the font lacks - o\n"
   })
 }
 
@@ -92,14 +110,18 @@ test "files that can't be used" with scenarios {
     expect run_command("render full.txt o")
       == failure("full.txt: it isn't a font file (`bitfont build` makes one from a source)")
     expect run_command("build full.txt -o ./full.txt") == failure("--out would replace an input")
+    expect run_command("subset full full.txt -o {each("full", "full.txt")}")
+      == failure("--out would replace an input")
     expect read_file("full.txt") == source
   })
 }
 
-test "whatever fails during a build, the font is the old one or the new one" with scenarios {
+test "whatever fails, the font that's written is the old one or the new one" with scenarios {
   with_tool(() => {
     write_file("new.txt", "height 1\nletter o\n#")
-    check_all_or_nothing("build new.txt -o full", reads: ["render full o"])
+    expect run_command("build full.txt -o out").exit_code == 0
+    command = each("build new.txt -o out", "subset full new.txt -o out")
+    check_all_or_nothing(command, reads: ["render out o"])
   })
 }
 
