@@ -1,5 +1,6 @@
 // What a text looks like in a font. These definitions never run: the renderer is proved to draw
 // what they say, and the subsetter to preserve it.
+import ./bitmap { Point }
 import ./font { Font, Glyph }
 
 pub spec fn can_draw(font: Font, text: [Char]) -> Bool {
@@ -49,4 +50,22 @@ pub spec fn text_ink(font: Font, text: [Char], x: Int, y: Int) -> Bool {
   any index in 0..text.size {
     letter_ink(font, text[index], x - pen_at(font, text, index), y)
   }
+}
+
+// Each character of `small` has the ink, the advance and the kerning that it has in `full`.
+pub spec fn agrees_with(small: Font, full: Font) -> Bool {
+  small.height == full.height
+    and (every c, _ in small.characters {
+      full.characters.has(c) and advance_of(small, c) == advance_of(full, c)
+    })
+    and (every c, _ in small.characters {
+      every p: Point {
+        letter_ink(small, c, p.x, p.y) == letter_ink(full, c, p.x, p.y)
+      }
+    })
+    and every left, _ in small.characters {
+      every right, _ in small.characters {
+        kerning_of(small, left, right) == kerning_of(full, left, right)
+      }
+    }
 }

@@ -1,5 +1,12 @@
 // Cuts a font down to some of its characters.
-import ./font { Class, Font, Glyph, GlyphId, Kerning, Part }
+part subset_proofs
+
+import ./bitmap { Point }
+import ./font { Class, Font, Glyph, GlyphId, Kerning, Part, max_classes }
+import ./meaning {
+  advance_of, agrees_with, can_draw, glyph_ink, kerning_of, letter_ink, pen_at, text_ink,
+}
+import ./render { Renderer }
 
 // For each glyph of the full font, its number in the subset if it's kept.
 type NewIds = List<GlyphId?>
@@ -9,23 +16,75 @@ data KeptClasses { left: List<Class>, right: List<Class> }
 
 // Keeps each wanted character that the font has, with the shapes and the kerning that they need.
 pub fn subset(full: Font, wanted: Set<Char>) -> Font {
+  claim every c: Char {
+    result.characters.has(c) == (wanted.has(c) and full.characters.has(c))
+  }
+
+  claim agrees_with(result, full)
+  claim never panics
+
   is_letter = letters_for(full, wanted)
   is_needed = with_parts(full, is_letter)
   classes = classes_between(full, is_letter)
 
   var small = Font(full.height, cut_table(full.kerning, classes))
   new_ids = copy_glyphs(full, is_letter, is_needed, classes, edit small)
+  spec glyphs = small.glyphs
+  spec kerning = small.kerning
   for character, id in full.characters {
+    invariant small.glyphs == glyphs and small.kerning == kerning and small.height == full.height
+    invariant every c: Char {
+      small.characters.has(c) == (wanted.has(c) and full.characters.has(c) and not _rest.has(c))
+    }
+
+    invariant every c, new_id in small.characters {
+      full.characters.get(c) is some(old_id) and is_letter[old_id] and new_ids[old_id] == new_id
+    }
+
     if wanted.has(character) {
       small.assign(character, new_ids[id] else panic("every letter is kept"))
+    }
+  }
+
+  prove every c, _ in small.characters { advance_of(small, c) == advance_of(full, c) }
+  prove every c, _ in small.characters {
+    every p: Point {
+      letter_ink(small, c, p.x, p.y) == letter_ink(full, c, p.x, p.y)
+    }
+  } by {
+    same_ink(full, small, new_ids, full.characters[c], p.x, p.y)
+  }
+
+  prove every left, _ in small.characters {
+    every right, _ in small.characters {
+      kerning_of(small, left, right) == kerning_of(full, left, right)
     }
   }
 
   small
 }
 
+// The promise of the whole program, stated of the real subsetter and the real renderer.
+pub proof fn draws_the_same(full: Font, wanted: Set<Char>, text: [Char]) {
+  require every c in text { wanted.has(c) and full.characters.has(c) }
+  claim if Renderer(full).draw(text) returns before {
+    if Renderer(subset(full, wanted)).draw(text) returns after {
+      after.width == before.width and every p: Point {
+        after.image.has_ink(p.x, p.y) == before.image.has_ink(p.x, p.y)
+      }
+    }
+  }
+
+  if subset(full, wanted) returns small { same_text(full, small, text) }
+}
+
 // Flags each glyph that a wanted character stands for.
 fn letters_for(full: Font, wanted: Set<Char>) -> List<Bool> {
+  claim result.size == full.glyphs.size
+  claim every c, id in full.characters {
+    if wanted.has(c) { result[id] }
+  }
+
   var is_letter = List.filled(full.glyphs.size, false)
   for character, id in full.characters {
     if wanted.has(character) { is_letter[id] = true }
@@ -37,6 +96,18 @@ fn letters_for(full: Font, wanted: Set<Char>) -> List<Bool> {
 // Adds their parts, and the parts of those. One pass from the end finds them all, since a part
 // comes before every glyph that uses it.
 fn with_parts(full: Font, is_letter: [Bool]) -> List<Bool> {
+  proved require is_letter.size == full.glyphs.size
+  claim result.size == full.glyphs.size
+  claim every id, flag in is_letter {
+    if flag { result[id] }
+  }
+
+  claim every id, glyph in full.glyphs {
+    if result[id] {
+      every part in glyph.parts { result[part.glyph] }
+    }
+  }
+
   var is_needed = copy is_letter
   for id in reverse 0..full.glyphs.size {
     if not is_needed[id] { continue }
@@ -49,23 +120,66 @@ fn with_parts(full: Font, is_letter: [Bool]) -> List<Bool> {
 // A class is kept if it changes the spacing of some pair of kept letters, whether or not the
 // strings have that pair. A product may join its strings, or format numbers, as it runs.
 fn classes_between(full: Font, is_letter: [Bool]) -> KeptClasses {
+  proved require is_letter.size == full.glyphs.size
+  claim result.fits(full.kerning)
+  claim every a, left in full.glyphs {
+    every b, right in full.glyphs {
+      if is_letter[a]
+          and is_letter[b]
+          and left.left_class is some(row)
+          and right.right_class is some(column)
+          and full.kerning.rows[row][column] != 0 {
+        result.left.has(row) and result.right.has(column)
+      }
+    }
+  }
+
   var lefts = Set<Class>(), rights = Set<Class>()
   for id, glyph in full.glyphs {
+    invariant every done in 0..id {
+      if is_letter[done] and full.glyphs[done].left_class is some(class) { lefts.has(class) }
+    }
+
+    invariant every done in 0..id {
+      if is_letter[done] and full.glyphs[done].right_class is some(class) { rights.has(class) }
+    }
+
     if not is_letter[id] { continue }
     if glyph.left_class is some(class) { lefts.add(class) }
     if glyph.right_class is some(class) { rights.add(class) }
   }
 
   table = full.kerning.rows
-  rows = lefts.keys().sorted()
-  columns = rights.keys().sorted()
+  rows = in_order(lefts, table.size)
+  columns = in_order(rights, full.kerning.column_count)
   KeptClasses {
     left: rows.filter(row => columns.any(column => table[row][column] != 0)),
     right: columns.filter(column => rows.any(row => table[row][column] != 0)),
   }
 }
 
+fn in_order(classes: Set<Class>, class_count: Int) -> List<Class> {
+  proved require 0 <= class_count <= max_classes
+  claim result.size <= class_count
+  claim every class: Class {
+    result.has(class) == (class < class_count and classes.has(class))
+  }
+
+  var ordered = List<Class>()
+  for class in 0..class_count {
+    if classes.has(class) { ordered.push(class) }
+  }
+
+  ordered
+}
+
 fn cut_table(kerning: Kerning, classes: KeptClasses) -> Kerning {
+  proved require classes.fits(kerning)
+  claim result.rows.size == classes.left.size and result.column_count == classes.right.size
+  claim every i, row in classes.left {
+    every j, column in classes.right { result.rows[i][j] == kerning.rows[row][column] }
+  }
+
   rows = classes.left.map(row => classes.right.map(column => kerning.rows[row][column]))
   Kerning { column_count: u8(classes.right.size), rows }
 }
@@ -77,8 +191,42 @@ fn copy_glyphs(
   classes: KeptClasses,
   edit small: Font,
 ) -> NewIds {
+  proved require is_letter.size == full.glyphs.size and is_needed.size == full.glyphs.size
+  proved require every id, glyph in full.glyphs {
+    if is_needed[id] {
+      every part in glyph.parts { is_needed[part.glyph] }
+    }
+  }
+
+  proved require small.glyphs.is_empty()
+  proved require small.kerning.rows.size == classes.left.size
+    and small.kerning.column_count == classes.right.size
+  claim small.height == old small.height and small.kerning == old small.kerning
+  claim identical(small.characters, old small.characters)
+  claim result.size == full.glyphs.size
+  claim every id, new_id in result { (new_id is not none) == is_needed[id] }
+  claim are_copies(full.glyphs, small.glyphs, result)
+  claim every id, new_id in result {
+    if new_id is some(n) and is_letter[id] { classes.renumbers(full.glyphs[id], small.glyphs[n]) }
+  }
+
   var new_ids = NewIds()
   for id, glyph in full.glyphs {
+    invariant new_ids.size == id and small.glyphs.size <= id
+    invariant small.height == old small.height and small.kerning == old small.kerning
+    invariant identical(small.characters, old small.characters)
+    invariant every done, new_id in new_ids { (new_id is not none) == is_needed[done] }
+    invariant are_copies(full.glyphs, small.glyphs, new_ids)
+    invariant every done, new_id in new_ids {
+      if new_id is some(n) { small.bounds[n] == full.bounds[done] }
+    }
+
+    invariant every done, new_id in new_ids {
+      if new_id is some(n) and is_letter[done] {
+        classes.renumbers(full.glyphs[done], small.glyphs[n])
+      }
+    }
+
     if not is_needed[id] {
       new_ids.push(none)
       continue

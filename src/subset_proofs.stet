@@ -1,0 +1,95 @@
+// The terms and lemmas that the subsetter's proofs use.
+part of subset
+
+spec fn KeptClasses.fits(self, kerning: Kerning) -> Bool {
+  @left.size <= kerning.rows.size
+    and @right.size <= kerning.column_count
+    and (every row in @left { row < kerning.rows.size })
+    and every column in @right { column < kerning.column_count }
+}
+
+spec fn KeptClasses.renumbers(self, original: Glyph, copied: Glyph) -> Bool {
+  is_renumbered(original.left_class, copied.left_class, @left)
+    and is_renumbered(original.right_class, copied.right_class, @right)
+}
+
+spec fn is_renumbered(original: Class?, copied: Class?, kept: [Class]) -> Bool {
+  if copied is some(position) {
+    position < kept.size and original == kept[position]
+  } else {
+    original is not some(class) or not kept.has(class)
+  }
+}
+
+// Each glyph that has a new number is there unchanged, but for the numbers of its parts and
+// classes.
+spec fn are_copies(full: [Glyph], small: [Glyph], new_ids: [GlyphId?]) -> Bool {
+  new_ids.size <= full.size and every id, new_id in new_ids {
+    if new_id is some(n) { n < small.size and is_copy(full[id], small[n], new_ids) }
+  }
+}
+
+spec fn is_copy(original: Glyph, copied: Glyph, new_ids: [GlyphId?]) -> Bool {
+  copied.advance == original.advance
+    and copied.drawing == original.drawing
+    and copied.parts.size == original.parts.size
+    and every at, part in original.parts {
+      part.glyph < new_ids.size
+        and new_ids[part.glyph] == copied.parts[at].glyph
+        and copied.parts[at].dx == part.dx
+        and copied.parts[at].dy == part.dy
+    }
+}
+
+proof fn same_ink(full: Font, small: Font, new_ids: [GlyphId?], id: Int, x: Int, y: Int) {
+  require are_copies(full.glyphs, small.glyphs, new_ids), 0 <= id < new_ids.size
+  claim if new_ids[id] is some(n) {
+    glyph_ink(small.glyphs, n, x, y) == glyph_ink(full.glyphs, id, x, y)
+  }
+
+  decreases id
+
+  n = new_ids[id] else return
+  prove every at, part in full.glyphs[id].parts {
+    glyph_ink(small.glyphs, small.glyphs[n].parts[at].glyph, x - part.dx, y - part.dy)
+      == glyph_ink(full.glyphs, part.glyph, x - part.dx, y - part.dy)
+  } by {
+    same_ink(full, small, new_ids, part.glyph, x - part.dx, y - part.dy)
+  }
+}
+
+proof fn same_pen(full: Font, small: Font, text: [Char], index: Int) {
+  require agrees_with(small, full), can_draw(small, text)
+  claim pen_at(small, text, index) == pen_at(full, text, index)
+  decreases max(index, 0)
+
+  if index > 0 { same_pen(full, small, text, index - 1) }
+}
+
+proof fn same_text(full: Font, small: Font, text: [Char]) {
+  require agrees_with(small, full), can_draw(small, text)
+  claim pen_at(small, text, text.size) == pen_at(full, text, text.size)
+  claim every p: Point {
+    text_ink(small, text, p.x, p.y) == text_ink(full, text, p.x, p.y)
+  }
+
+  prove every index in 0..=text.size {
+    pen_at(small, text, index) == pen_at(full, text, index)
+  } by {
+    same_pen(full, small, text, index)
+  }
+
+  prove every p: Point {
+    every index in 0..text.size {
+      letter_ink(small, text[index], p.x - pen_at(small, text, index), p.y)
+        == letter_ink(full, text[index], p.x - pen_at(full, text, index), p.y)
+    }
+  } by {
+    same_letter(full, small, text[index], Point { x: p.x - pen_at(full, text, index), y: p.y })
+  }
+}
+
+proof fn same_letter(full: Font, small: Font, character: Char, p: Point) {
+  require agrees_with(small, full), small.characters.has(character)
+  claim letter_ink(small, character, p.x, p.y) == letter_ink(full, character, p.x, p.y)
+}
