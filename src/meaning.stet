@@ -69,3 +69,11 @@ pub spec fn agrees_with(small: Font, full: Font) -> Bool {
       }
     }
 }
+
+// Whether a glyph is a character's, or a part of another. Since parts can't loop, if that's true of
+// every glyph then each one is drawn by some character.
+pub spec fn is_used(font: Font, id: Int) -> Bool {
+  (any _, letter in font.characters { letter == id }) or any user in font.glyphs {
+    any part in user.parts { part.glyph == id }
+  }
+}

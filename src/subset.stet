@@ -4,7 +4,7 @@ part subset_proofs
 import ./bitmap { Point }
 import ./font { Class, Font, Glyph, GlyphId, Kerning, Part, max_classes }
 import ./meaning {
-  advance_of, agrees_with, can_draw, glyph_ink, kerning_of, letter_ink, pen_at, text_ink,
+  advance_of, agrees_with, can_draw, glyph_ink, is_used, kerning_of, letter_ink, pen_at, text_ink,
 }
 import ./render { Renderer }
 
@@ -21,6 +21,7 @@ pub fn subset(full: Font, wanted: Set<Char>) -> Font {
   }
 
   claim agrees_with(result, full)
+  claim every id in 0..result.glyphs.size { is_used(result, id) }
   claim never panics
 
   is_letter = letters_for(full, wanted)
@@ -43,6 +44,18 @@ pub fn subset(full: Font, wanted: Set<Char>) -> Font {
 
     if wanted.has(character) {
       small.assign(character, new_ids[id] else panic("every letter is kept"))
+    }
+  }
+
+  prove every id, new_id in new_ids {
+    if new_id is some(n) { is_used(small, n) }
+  } by {
+    if is_letter[id] {
+      prove every c, letter in full.characters {
+        if wanted.has(c) and letter == id { small.characters.get(c) == new_id }
+      }
+    } else {
+      part_stays_used(full, small, new_ids, is_needed, id)
     }
   }
 
@@ -85,6 +98,12 @@ fn letters_for(full: Font, wanted: Set<Char>) -> List<Bool> {
     if wanted.has(c) { result[id] }
   }
 
+  claim every id, flag in result {
+    if flag {
+      any c, letter in full.characters { wanted.has(c) and letter == id }
+    }
+  }
+
   var is_letter = List.filled(full.glyphs.size, false)
   for character, id in full.characters {
     if wanted.has(character) { is_letter[id] = true }
@@ -106,6 +125,10 @@ fn with_parts(full: Font, is_letter: [Bool]) -> List<Bool> {
     if result[id] {
       every part in glyph.parts { result[part.glyph] }
     }
+  }
+
+  claim every id, flag in result {
+    if flag { is_letter[id] or is_part_of_any(full.glyphs, result, id) }
   }
 
   var is_needed = copy is_letter
@@ -206,6 +229,10 @@ fn copy_glyphs(
   claim result.size == full.glyphs.size
   claim every id, new_id in result { (new_id is not none) == is_needed[id] }
   claim are_copies(full.glyphs, small.glyphs, result)
+  claim every n in 0..small.glyphs.size {
+    any new_id in result { new_id is some(m) and m == n }
+  }
+
   claim every id, new_id in result {
     if new_id is some(n) and is_letter[id] { classes.renumbers(full.glyphs[id], small.glyphs[n]) }
   }
@@ -217,6 +244,10 @@ fn copy_glyphs(
     invariant identical(small.characters, old small.characters)
     invariant every done, new_id in new_ids { (new_id is not none) == is_needed[done] }
     invariant are_copies(full.glyphs, small.glyphs, new_ids)
+    invariant every n in 0..small.glyphs.size {
+      any new_id in new_ids { new_id is some(m) and m == n }
+    }
+
     invariant every done, new_id in new_ids {
       if new_id is some(n) { small.bounds[n] == full.bounds[done] }
     }

@@ -41,6 +41,20 @@ spec fn is_copy(original: Glyph, copied: Glyph, new_ids: [GlyphId?]) -> Bool {
     }
 }
 
+spec fn is_part_of_any(glyphs: [Glyph], is_flagged: [Bool], id: Int) -> Bool {
+  any user, glyph in glyphs {
+    user < is_flagged.size and is_flagged[user] and any part in glyph.parts { part.glyph == id }
+  }
+}
+
+proof fn part_stays_used(full: Font, small: Font, new_ids: [GlyphId?], is_needed: [Bool], id: Int) {
+  require are_copies(full.glyphs, small.glyphs, new_ids), 0 <= id < new_ids.size
+  require new_ids.size == is_needed.size,
+    every at, new_id in new_ids { (new_id is not none) == is_needed[at] }
+  require is_part_of_any(full.glyphs, is_needed, id)
+  claim if new_ids[id] is some(n) { is_used(small, n) }
+}
+
 proof fn same_ink(full: Font, small: Font, new_ids: [GlyphId?], id: Int, x: Int, y: Int) {
   require are_copies(full.glyphs, small.glyphs, new_ids), 0 <= id < new_ids.size
   claim if new_ids[id] is some(n) {
