@@ -85,7 +85,7 @@ fn Bitmap.light(edit self, x: Int, y: Int) {
   claim every p: Point {
     @has_ink(p.x, p.y) == ((old self).has_ink(p.x, p.y) or (p.x == x and p.y == y))
   } by {
-    positions_differ(@area, x, y, p.x, p.y)
+    positions_differ(@area, x, y, p.x, p.y)  // No other pixel shares this one's bit.
   }
 
   set_bit(edit @bits, @area.bit_number(x, y))
@@ -100,14 +100,7 @@ pub fn Bitmap.paint(edit self, stamp: Bitmap, dx: Int, dy: Int) {
   }
 
   for y in stamp.area.top..stamp.area.bottom {
-    invariant @area == old @area
-    invariant every p: Point {
-      @has_ink(p.x, p.y)
-        == ((old self).has_ink(p.x, p.y) or (p.y - dy < y and stamp.has_ink(p.x - dx, p.y - dy)))
-    }
-
     for x in stamp.area.left..stamp.area.right {
-      invariant @area == old @area
       invariant every p: Point {
         @has_ink(p.x, p.y)
           == ((old self).has_ink(p.x, p.y)

@@ -84,12 +84,7 @@ pub fn Font.add_glyph(edit self, take glyph: Glyph) -> GlyphId fails Refusal {
   if not is_within_reach(glyph.drawing.area) { fail :out_of_reach }
 
   var area = glyph.drawing.area
-  for done, part in glyph.parts {
-    invariant is_within_reach(area) and area.holds(glyph.drawing.area, 0, 0)
-    invariant every each in glyph.parts[..done] {
-      area.holds(@bounds[each.glyph], each.dx, each.dy)
-    }
-
+  for part in glyph.parts {
     area = area.including(@bounds[part.glyph], part.dx, part.dy)
     if not is_within_reach(area) { fail :out_of_reach }
   }

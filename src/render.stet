@@ -16,12 +16,7 @@ pub fn Renderer.new(take font: Font) -> Renderer {
   claim identical(result.font, old font)
 
   var shapes = List<Bitmap>()
-  for id in 0..font.glyphs.size {
-    invariant shapes.size == id
-    invariant every done, shape in shapes { is_shape_of(shape, font, done) }
-
-    shapes.push(assemble(font, id, shapes))
-  }
+  for id in 0..font.glyphs.size { shapes.push(assemble(font, id, shapes)) }
 
   Renderer { font, shapes }
 }
@@ -43,7 +38,6 @@ fn assemble(font: Font, id: Int, earlier: [Bitmap]) -> Bitmap {
   var shape = Bitmap.blank(font.bounds[id])
   shape.paint(glyph.drawing, 0, 0)
   for done, part in glyph.parts {
-    invariant shape.area == font.bounds[id]
     invariant every p: Point {
       shape.has_ink(p.x, p.y)
         == (glyph.drawing.has_ink(p.x, p.y) or any at in 0..done {

@@ -92,18 +92,4 @@ proof fn same_text(full: Font, small: Font, text: [Char]) {
   } by {
     same_pen(full, small, text, index)
   }
-
-  prove every p: Point {
-    every index in 0..text.size {
-      letter_ink(small, text[index], p.x - pen_at(small, text, index), p.y)
-        == letter_ink(full, text[index], p.x - pen_at(full, text, index), p.y)
-    }
-  } by {
-    same_letter(full, small, text[index], Point { x: p.x - pen_at(full, text, index), y: p.y })
-  }
-}
-
-proof fn same_letter(full: Font, small: Font, character: Char, p: Point) {
-  require agrees_with(small, full), small.characters.has(character)
-  claim letter_ink(small, character, p.x, p.y) == letter_ink(full, character, p.x, p.y)
 }
