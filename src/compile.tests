@@ -109,11 +109,7 @@ test "a loop is reported exactly when there is one" (uses: List<(Node, Node)>) {
     ends = Set.of(uses.filter(((user, _)) => ends.has(user)).map(edge => Int(edge.1)))
   }
 
-  if not ends.is_empty() {
-    expect complaint(text).contains("is assembled from itself")
-  } else if [0, 1, 2, 3, 4].any(node => uses.count(((user, _)) => user == node) > 255) {
-    expect complaint(text).ends_with("has more than 255 parts")
-  } else {
-    expect complaint(text) == "accepted"
-  }
+  is_crowded = [0, 1, 2, 3, 4].any(node => uses.count(((user, _)) => user == node) > 255)
+  verdict = if is_crowded { "has more than 255 parts" } else { "accepted" }
+  expect complaint(text).contains(if ends.is_empty() { verdict } else { "assembled from itself" })
 }

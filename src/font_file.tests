@@ -94,6 +94,14 @@ test complaint {
   73, 0    => "it has bytes that no glyph uses"
 }
 
+test "a part that's no glyph, and slots with no range, are refused" {
+  no_part = concat([sample_body[..69], [0xff, 0xff], sample_body[71..]])
+  expect decode(sealed(no_part)) fails :damaged("a part has no glyph")
+
+  no_ranges = concat([sample_body[..10], [0], sample_body[11..18], sample_body[34..]])
+  expect decode(sealed(no_ranges)) fails :damaged("it has slots that no range uses")
+}
+
 test "whatever is accepted can be written again" (changes: List<(u8, u8)>) {
   var body = copy sample_body
   for (at, byte) in changes.first_items(3) { body[Int(at) % sample_body.size] = byte }

@@ -59,6 +59,9 @@ test complaint {
   "glyph a"                          => "1: `glyph` isn't a keyword or a row of pixels"
   "##"                               => "1: this belongs below a `letter` or a `shape` line"
   "advance 1"                        => "1: this belongs below a `letter` or a `shape` line"
+  "offset 0 0"                       => "1: this belongs below a `letter` or a `shape` line"
+  "use a"                            => "1: this belongs below a `letter` or a `shape` line"
+  "letter a\nadvance"                => "2: expected `advance PIXELS`"
   "letter a\nadvance 256"            => "2: `256` isn't a whole number from 0 to 255"
   "letter a\nadvance 1\nadvance 1"   => "3: `advance` was already given"
   "letter a\noffset 1"               => "2: expected `offset X Y`"
