@@ -1,0 +1,2 @@
+Tee ist fertig
+Vorsicht, heiß!

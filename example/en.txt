@@ -1,0 +1,2 @@
+Tea is ready
+Water: 80°C

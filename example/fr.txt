@@ -1,0 +1,2 @@
+Thé prêt
+Eau : 80°C

@@ -1,0 +1,43 @@
+#!/bin/sh
+# Takes the example font through every command of the built program, $PROGRAM.
+set -eu
+example=$(dirname "$0")/../example
+
+"$PROGRAM" build "$example/panel.txt" -o panel.font
+"$PROGRAM" subset panel.font "$example/en.txt" "$example/fr.txt" --keep 0123456789 -o kettle.font
+[ "$(wc -c < kettle.font)" -lt "$(wc -c < panel.font)" ]
+
+{ cat "$example/en.txt" "$example/fr.txt"; echo 'Tea: 97°C'; } > strings
+"$PROGRAM" missing kettle.font strings
+"$PROGRAM" render panel.font --ascii < strings > full.out
+"$PROGRAM" render kettle.font --ascii < strings > subset.out
+cmp full.out subset.out
+
+# The é is assembled from two parts, and is kerned to tuck under the T.
+cat > expected <<'END'
+..........
+..........
+.......#..
+#####.#...
+..#.......
+..#...##..
+..#..#..#.
+..#..####.
+..#..#....
+..#...###.
+..........
+..........
+END
+"$PROGRAM" render kettle.font --ascii 'Té' > actual
+diff expected actual
+
+code=0
+"$PROGRAM" missing panel.font "$example/de.txt" > lacking || code=$?
+[ "$code" = 1 ]
+[ "$(cut -f 1,2 lacking)" = "$(printf 'U+00DF\tß')" ]
+
+# An argument that isn't UTF-8 is refused, and not drawn as some other character.
+code=0
+"$PROGRAM" render panel.font "$(printf 'caf\351')" 2> error || code=$?
+[ "$code" = 2 ]
+grep -q "isn't UTF-8" error
