@@ -1,0 +1,61 @@
+#!/bin/sh
+# Runs the built program, $PROGRAM, on fonts with as many glyphs and classes as a file can hold.
+set -eu
+export LC_ALL=C
+
+# 65,535 letters of 16 by 16 pixels, from U+10000 on. Every third is assembled from two others.
+awk 'BEGIN {
+  print "height 16"
+  for (n = 0; n < 65535; n++) {
+    printf "letter U+%X\n", 65536 + n
+    if (n % 3 == 2) {
+      printf "use U+%X\nuse U+%X 1 -1\n", 65536 + n - 1, 65536 + (n * 3 + 300) % 65535
+    } else for (y = 0; y < 16; y++) {
+      bits = (n * 40503 + y * 7919) % 65536
+      row = ""
+      for (x = 0; x < 16; x++) { row = row (bits % 2 ? "#" : "."); bits = int(bits / 2) }
+      print row
+    }
+    printf "left c%d U+%X\nright c%d U+%X\n", n % 255, 65536 + n, n * 7 % 255, 65536 + n
+  }
+  for (a = 0; a < 255; a++) for (b = 0; b < 255; b++) printf "kern c%d c%d %d\n", a, b, (a + b) % 5 - 2
+}' > wide.txt
+
+# Every eleventh letter in UTF-8, twenty to a line.
+awk 'BEGIN {
+  for (n = 0; n < 65535; n += 11) {
+    printf "%c%c%c%c", 240, 144 + int(n / 4096), 128 + int(n / 64) % 64, 128 + n % 64
+    if (n % 220 == 0) print ""
+  }
+}' > strings
+
+"$PROGRAM" build wide.txt -o wide.font 2> summary
+grep -q '^65,535 characters, 65,535 glyphs' summary
+"$PROGRAM" subset wide.font strings -o narrow.font
+"$PROGRAM" missing narrow.font strings
+"$PROGRAM" render wide.font --ascii < strings > full.out
+"$PROGRAM" render narrow.font --ascii < strings > subset.out
+cmp full.out subset.out
+
+# One letter whose only ink is 65,534 parts down. Each shape uses the next one twice.
+chain() {
+  awk -v last="$1" 'BEGIN {
+    print "height 1\nletter a\nuse s1"
+    for (n = 1; n < 65534; n++) printf "shape s%d\nuse s%d\nuse s%d\n", n, n + 1, n + 1
+    print "shape s65534\n" last
+  }'
+}
+
+chain '#.#' > deep.txt
+echo a > strings
+"$PROGRAM" build deep.txt -o deep.font
+"$PROGRAM" subset deep.font strings -o deep-subset.font
+cmp deep.font deep-subset.font
+[ "$("$PROGRAM" render deep-subset.font --ascii a)" = '#.#' ]
+
+chain 'use a' > loop.txt
+code=0
+"$PROGRAM" build loop.txt -o loop.font 2> error || code=$?
+[ "$code" = 2 ]
+grep -q 'is assembled from itself' error
+[ ! -e loop.font ]
