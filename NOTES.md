@@ -16,3 +16,19 @@
 5. What I drew is what the font draws: cropping, renumbering and saving never move a pixel.
 6. I'm told of every character that the font lacks, and of none that it has.
 7. A run that fails never damages a file, and a damaged font is refused rather than drawn wrongly.
+
+## Other rules
+- Text is matched by code point and never normalized, as on a small device. An e followed by U+0301
+  needs both of those characters, even if the font has é.
+- A line's LF or CR LF, and a byte-order mark at the start of a file, aren't characters of a string.
+  Everything else is, including tabs and spaces at the ends. There are no escapes or comments.
+- A subset keeps the kerning between all of its characters, even for pairs that no string has.
+- A letter that's only kept as a part of another is no longer a character of the subset.
+- A subset doesn't depend on the order of the strings. With no strings, it's a font with no glyphs.
+- A loop of parts is rejected even if no letter uses it.
+- A name can be defined once, and a pair of classes kerned once. More `left` or `right` lines for a
+  class add to it.
+- A drawing that ends to the left of its origin has an advance of 0, unless one is given.
+- `render` grows its picture to show ink that's outside the line, and doesn't wrap long lines.
+- `--out` may replace any file but one of the command's inputs.
+- Sizes and warnings go to standard error. Only the first mistake in a source is reported.
