@@ -90,5 +90,6 @@ Only tested:
   source to subset, and compared with a plain model.
 - The file's layout, that a damaged file is refused, that unneeded kerning classes are dropped, and
   that a subset's file is never larger than the full font's.
+- That drawing finishes without a panic, which the proofs about pixels assume.
 - Finding the characters in the strings, printing pixels in the terminal, and the command line.
 - That a crash or a failing disk leaves the old font or the new one.
