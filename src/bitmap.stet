@@ -113,13 +113,39 @@ pub fn Bitmap.paint(edit self, stamp: Bitmap, dx: Int, dy: Int) {
   }
 }
 
+// No row or column could be cut from an edge without losing ink.
+pub spec fn Bitmap.is_cropped(self) -> Bool {
+  @area == Area {}
+    or ((any y in @area.top..@area.bottom { @has_ink(@area.left, y) })
+      and (any y in @area.top..@area.bottom { @has_ink(@area.right - 1, y) })
+      and (any x in @area.left..@area.right { @has_ink(x, @area.top) })
+      and any x in @area.left..@area.right { @has_ink(x, @area.bottom - 1) })
+}
+
 // The smallest bitmap that has just these pixels lit.
 pub fn Bitmap.of_pixels(pixels: [(Int, Int)]) -> Bitmap {
+  claim every p: Point {
+    result.has_ink(p.x, p.y) == any pixel in pixels { pixel.0 == p.x and pixel.1 == p.y }
+  }
+
+  claim result.is_cropped()
+
   var area = Area {}
-  for (x, y) in pixels { area = area.including(Area { right: 1, bottom: 1 }, x, y) }
+  for done, (x, y) in pixels {
+    invariant area == Area {}
+      or (area.left < area.right
+        and area.top < area.bottom
+        and (any at in 0..done { pixels[at].0 == area.left })
+        and (any at in 0..done { pixels[at].0 == area.right - 1 })
+        and (any at in 0..done { pixels[at].1 == area.top })
+        and any at in 0..done { pixels[at].1 == area.bottom - 1 })
+
+    area = area.including(Area { right: 1, bottom: 1 }, x, y)
+  }
 
   var bitmap = Bitmap.blank(area)
   for (x, y) in pixels { bitmap.light(x, y) }
+  prove every pixel in pixels { bitmap.has_ink(pixel.0, pixel.1) }
   bitmap
 }
 

@@ -1,6 +1,6 @@
 // Turns a source into a font: looks up names, crops drawings and puts parts before their users.
 import graph
-import ./bitmap { Bitmap }
+import ./bitmap { Bitmap, Point }
 import ./font { Class, Font, Glyph, GlyphId, Kerning, Part, max_classes }
 import ./source { Definition, Kern, Membership, Mistake, Name }
 
@@ -75,10 +75,24 @@ fn parts_first(definitions: [Definition], directory: Directory) -> List<u32> {
 }
 
 fn crop(definition: Definition) -> Bitmap {
+  claim every p: Point { result.has_ink(p.x, p.y) == definition.has_ink(p.x, p.y) }
+  claim result.is_cropped()
+
   (left, top) = definition.offset else (0, 0)
   var pixels = List<(Int, Int)>()
   for y, row in definition.rows {
+    invariant every p: Point {
+      (any at in pixels { at.0 == p.x and at.1 == p.y })
+        == (p.y < top + y and definition.has_ink(p.x, p.y))
+    }
+
     for x, pixel in row.bytes {
+      invariant every p: Point {
+        (any at in pixels { at.0 == p.x and at.1 == p.y })
+          == ((p.y < top + y or (p.y == top + y and p.x < left + x))
+            and definition.has_ink(p.x, p.y))
+      }
+
       if pixel == '#' { pixels.push((left + x, top + y)) }
     }
   }

@@ -28,6 +28,12 @@ pub data Definition {
   parts: List<Use> = [],
 } where names.size > 0
 
+// Whether its own rows have a # at (x, y), once they're moved by its offset.
+pub spec fn Definition.has_ink(self, x: Int, y: Int) -> Bool {
+  (left, top) = @offset else (0, 0)
+  @rows.get(y - top) is some(row) and row.bytes.get(x - left) == '#'
+}
+
 // A `left` or a `right` line, which adds letters to a kerning class for that side of a pair.
 pub data Membership { line: Int, class: Text, letters: List<Char> }
 
