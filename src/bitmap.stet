@@ -81,6 +81,7 @@ pub fn Bitmap.is_lit(self, x: Int, y: Int) -> Bool {
 
 fn Bitmap.light(edit self, x: Int, y: Int) {
   require @area.left <= x < @area.right and @area.top <= y < @area.bottom
+  claim never panics
   claim @area == old @area
   claim every p: Point {
     @has_ink(p.x, p.y) == ((old self).has_ink(p.x, p.y) or (p.x == x and p.y == y))
@@ -94,6 +95,7 @@ fn Bitmap.light(edit self, x: Int, y: Int) {
 // Adds the ink of `stamp`, moved by (dx, dy). It never erases any.
 pub fn Bitmap.paint(edit self, stamp: Bitmap, dx: Int, dy: Int) {
   proved require @area.holds(stamp.area, dx, dy)
+  claim never panics
   claim @area == old @area
   claim every p: Point {
     @has_ink(p.x, p.y) == ((old self).has_ink(p.x, p.y) or stamp.has_ink(p.x - dx, p.y - dy))
@@ -132,6 +134,7 @@ pub fn Bitmap.of_pixels(pixels: [(Int, Int)]) -> Bitmap {
 
   var area = Area {}
   for done, (x, y) in pixels {
+    invariant every at in 0..done { area.has(pixels[at].0, pixels[at].1) }
     invariant area == Area {}
       or (area.left < area.right
         and area.top < area.bottom
@@ -144,7 +147,12 @@ pub fn Bitmap.of_pixels(pixels: [(Int, Int)]) -> Bitmap {
   }
 
   var bitmap = Bitmap.blank(area)
-  for (x, y) in pixels { bitmap.light(x, y) }
+  for (x, y) in pixels {
+    invariant bitmap.area == area
+
+    bitmap.light(x, y)
+  }
+
   prove every pixel in pixels { bitmap.has_ink(pixel.0, pixel.1) }
   bitmap
 }

@@ -23,6 +23,7 @@ pub fn subset(full: Font, wanted: Set<Char>) -> Font {
   claim agrees_with(result, full)
   claim every id in 0..result.glyphs.size { is_used(result, id) }
   claim never panics
+  claim terminates
 
   is_letter = letters_for(full, wanted)
   is_needed = with_parts(full, is_letter)
