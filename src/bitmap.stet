@@ -71,6 +71,10 @@ pub spec fn Bitmap.has_ink(self, x: Int, y: Int) -> Bool {
   @area.has(x, y) and has_bit(@bits, @area.position_of(x, y))
 }
 
+pub spec fn Bitmap.looks_like(self, other: Bitmap) -> Bool {
+  @area == other.area and every p: Point { @has_ink(p.x, p.y) == other.has_ink(p.x, p.y) }
+}
+
 pub fn Bitmap.is_lit(self, x: Int, y: Int) -> Bool {
   claim result == @has_ink(x, y)
 

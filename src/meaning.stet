@@ -1,6 +1,6 @@
 // What a text looks like in a font. These definitions never run: the renderer is proved to draw
 // what they say, and the subsetter to preserve it.
-import ./bitmap { Point }
+import ./bitmap { Area, Point }
 import ./font { Font, Glyph }
 
 pub spec fn can_draw(font: Font, text: [Char]) -> Bool {
@@ -52,7 +52,47 @@ pub spec fn text_ink(font: Font, text: [Char], x: Int, y: Int) -> Bool {
   }
 }
 
-// Each character of `small` has the ink, the advance and the kerning that it has in `full`.
+// The room that a letter takes in a picture, counted from the pen.
+pub spec fn letter_area(font: Font, character: Char) -> Area {
+  id = font.characters.get(character) else return Area {}
+  glyph_area(font, id)
+}
+
+pub spec fn glyph_area(font: Font, id: Int) -> Area {
+  glyph = font.glyphs.get(id) else return Area {}
+  if glyph.parts.is_empty() { glyph.drawing.area } else { font.bounds[id] }
+}
+
+// The edges of a picture. Unlike an Area's, they have no limit.
+pub spec data Frame { left: Int, top: Int, right: Int, bottom: Int }
+
+pub spec fn edges_of(area: Area) -> Frame {
+  Frame { left: area.left, top: area.top, right: area.right, bottom: area.bottom }
+}
+
+// The line, at least one pixel wide, and grown to show the first `count` letters of the text.
+pub spec fn frame_of(font: Font, text: [Char], count: Int) -> Frame {
+  decreases max(count, 0)
+
+  if count <= 0 or count > text.size {
+    width = pen_at(font, text, text.size)
+    return Frame { left: 0, top: 0, right: max(width, 1), bottom: font.height }
+  }
+
+  frame = frame_of(font, text, count - 1)
+  area = letter_area(font, text[count - 1])
+  if area.is_empty() { return frame }
+
+  pen = pen_at(font, text, count - 1)
+  Frame {
+    left: min(frame.left, pen + area.left),
+    top: min(frame.top, area.top),
+    right: max(frame.right, pen + area.right),
+    bottom: max(frame.bottom, area.bottom),
+  }
+}
+
+// Each character of `small` has the ink, area, advance and kerning that it has in `full`.
 pub spec fn agrees_with(small: Font, full: Font) -> Bool {
   small.height == full.height
     and (every c, _ in small.characters {
@@ -63,6 +103,7 @@ pub spec fn agrees_with(small: Font, full: Font) -> Bool {
         letter_ink(small, c, p.x, p.y) == letter_ink(full, c, p.x, p.y)
       }
     })
+    and (every c, _ in small.characters { letter_area(small, c) == letter_area(full, c) })
     and every left, _ in small.characters {
       every right, _ in small.characters {
         kerning_of(small, left, right) == kerning_of(full, left, right)

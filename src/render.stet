@@ -1,7 +1,9 @@
 // Draws lines of text in a font.
 import ./bitmap { Area, Bitmap, Point }
 import ./font { Font, Glyph, GlyphId, LineHeight, is_within_reach, max_reach }
-import ./meaning { can_draw, glyph_ink, letter_ink, pen_at, text_ink }
+import ./meaning {
+  can_draw, edges_of, frame_of, glyph_area, glyph_ink, letter_area, letter_ink, pen_at, text_ink,
+}
 
 // Up to this length, a picture's pixels can be counted in an Int. Such a text would take 4 TB.
 pub const max_text_size = 1 << 40
@@ -30,9 +32,12 @@ pub fn Renderer.new(take font: Font) -> Renderer {
 }
 
 spec fn is_shape_of(shape: Bitmap, font: Font, id: Int) -> Bool {
-  font.bounds.get(id) is some(bounds) and bounds.holds(shape.area, 0, 0) and every p: Point {
-    shape.has_ink(p.x, p.y) == glyph_ink(font.glyphs, id, p.x, p.y)
-  }
+  shape.area == glyph_area(font, id)
+    and font.bounds.get(id) is some(bounds)
+    and bounds.holds(shape.area, 0, 0)
+    and every p: Point {
+      shape.has_ink(p.x, p.y) == glyph_ink(font.glyphs, id, p.x, p.y)
+    }
 }
 
 fn assemble(font: Font, id: Int, earlier: [Bitmap]) -> Bitmap {
@@ -71,6 +76,10 @@ pub fn Renderer.draw(self, text: [Char]) -> Line {
   claim terminates
   claim if can_draw(@font, text) { result.width == pen_at(@font, text, text.size) }
   claim if can_draw(@font, text) {
+    edges_of(result.image.area) == frame_of(@font, text, text.size)
+  }
+
+  claim if can_draw(@font, text) {
     every p: Point {
       result.image.has_ink(p.x, p.y) == text_ink(@font, text, p.x, p.y)
     }
@@ -83,6 +92,8 @@ pub fn Renderer.draw(self, text: [Char]) -> Line {
   var area = Area { right: max(width, 1), bottom: @font.height }
   for index, character in text {
     invariant every at in 0..index { area.holds(@shape_for(text[at], box).area, pens[at], 0) }
+    invariant area.left < area.right and area.top < area.bottom
+    invariant if can_draw(@font, text) { edges_of(area) == frame_of(@font, text, index) }
     invariant -max_reach <= area.top and area.bottom <= max_reach + 1
     invariant -max_step * (text.size + 1) <= area.left and area.right <= max_step * (text.size + 1)
 

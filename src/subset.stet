@@ -4,9 +4,10 @@ part subset_proofs
 import ./bitmap { Point }
 import ./font { Class, Font, Glyph, GlyphId, Kerning, Part, max_classes }
 import ./meaning {
-  advance_of, agrees_with, can_draw, glyph_ink, is_used, kerning_of, letter_ink, pen_at, text_ink,
+  advance_of, agrees_with, can_draw, frame_of, glyph_ink, is_used, kerning_of, letter_area,
+  letter_ink, pen_at, text_ink,
 }
-import ./render { Renderer }
+import ./render { Line, Renderer, max_text_size }
 
 // For each glyph of the full font, its number in the subset if it's kept.
 type NewIds = List<GlyphId?>
@@ -32,9 +33,11 @@ pub fn subset(full: Font, wanted: Set<Char>) -> Font {
   var small = Font(full.height, cut_table(full.kerning, classes))
   new_ids = copy_glyphs(full, is_letter, is_needed, classes, edit small)
   spec glyphs = small.glyphs
+  spec bounds = small.bounds
   spec kerning = small.kerning
   for character, id in full.characters {
     invariant small.glyphs == glyphs and small.kerning == kerning and small.height == full.height
+    invariant small.bounds == bounds
     invariant every c: Char {
       small.characters.has(c) == (wanted.has(c) and full.characters.has(c) and not _rest.has(c))
     }
@@ -60,6 +63,7 @@ pub fn subset(full: Font, wanted: Set<Char>) -> Font {
     }
   }
 
+  prove every c, _ in small.characters { letter_area(small, c) == letter_area(full, c) }
   prove every c, _ in small.characters { advance_of(small, c) == advance_of(full, c) }
   prove every c, _ in small.characters {
     every p: Point {
@@ -78,18 +82,18 @@ pub fn subset(full: Font, wanted: Set<Char>) -> Font {
   small
 }
 
-// The promise of the whole program, stated of the real subsetter and the real renderer.
-pub proof fn draws_the_same(full: Font, wanted: Set<Char>, text: [Char]) {
-  require every c in text { wanted.has(c) and full.characters.has(c) }
-  claim if Renderer(full).draw(text) returns before {
-    if Renderer(subset(full, wanted)).draw(text) returns after {
-      after.width == before.width and every p: Point {
-        after.image.has_ink(p.x, p.y) == before.image.has_ink(p.x, p.y)
-      }
-    }
-  }
+// The promise of the whole program, stated of the real subsetter and the real renderer: both draws
+// finish, with the same width, frame and pixels. It's only here to be proved.
+pub fn draws_the_same(full: Font, wanted: Set<Char>, text: [Char]) -> (Line, Line) {
+  proved require every c in text { wanted.has(c) and full.characters.has(c) }
+  proved require text.size <= max_text_size
+  claim result.0.width == result.1.width and result.0.image.looks_like(result.1.image)
+  claim never panics
+  claim terminates
 
-  if subset(full, wanted) returns small { same_text(full, small, text) }
+  small = subset(full, wanted)
+  proof same_text(full, small, text)
+  (Renderer(full).draw(text), Renderer(small).draw(text))
 }
 
 // Flags each glyph that a wanted character stands for.
@@ -230,6 +234,10 @@ fn copy_glyphs(
   claim result.size == full.glyphs.size
   claim every id, new_id in result { (new_id is not none) == is_needed[id] }
   claim are_copies(full.glyphs, small.glyphs, result)
+  claim every id, new_id in result {
+    if new_id is some(n) { small.bounds.get(n) == full.bounds[id] }
+  }
+
   claim every n in 0..small.glyphs.size {
     any new_id in result { new_id is some(m) and m == n }
   }

@@ -80,13 +80,27 @@ proof fn same_pen(full: Font, small: Font, text: [Char], index: Int) {
   if index > 0 { same_pen(full, small, text, index - 1) }
 }
 
+proof fn same_frame(full: Font, small: Font, text: [Char], count: Int) {
+  require agrees_with(small, full), can_draw(small, text)
+  claim frame_of(small, text, count) == frame_of(full, text, count)
+  decreases max(count, 0)
+
+  same_pen(full, small, text, text.size)
+  if count > 0 {
+    same_pen(full, small, text, count - 1)
+    same_frame(full, small, text, count - 1)
+  }
+}
+
 proof fn same_text(full: Font, small: Font, text: [Char]) {
   require agrees_with(small, full), can_draw(small, text)
   claim pen_at(small, text, text.size) == pen_at(full, text, text.size)
+  claim frame_of(small, text, text.size) == frame_of(full, text, text.size)
   claim every p: Point {
     text_ink(small, text, p.x, p.y) == text_ink(full, text, p.x, p.y)
   }
 
+  same_frame(full, small, text, text.size)
   prove every index in 0..=text.size {
     pen_at(small, text, index) == pen_at(full, text, index)
   } by {
