@@ -22,6 +22,8 @@
   needs both of those characters, even if the font has é.
 - A line's LF or CR LF, and a byte-order mark at the start of a file, aren't characters of a string.
   Everything else is, including tabs and spaces at the ends. There are no escapes or comments.
+- A `--keep` or a TEXT argument is split into lines too, but it isn't a file, so a U+FEFF at its start
+  is a character.
 - A subset keeps the kerning between all of its characters, even for pairs that no string has.
 - A letter that's only kept as a part of another is no longer a character of the subset.
 - A subset doesn't depend on the order of the strings. With no strings, it's a font with no glyphs.

@@ -81,7 +81,7 @@ fn cut_down(font_name: cli.File, strings: [cli.File], extra: [cli.AnyText], out:
 
   full = load(font_name)
   var usage = read_strings(strings)
-  usage.add("--keep", lines_of(extra))
+  for argument in extra { usage.add("--keep", lines_of(text_of(argument))) }
   wanted = usage.characters()
   warn_of(full.lacking(wanted))
 
@@ -93,8 +93,12 @@ fn cut_down(font_name: cli.File, strings: [cli.File], extra: [cli.AnyText], out:
 
 fn render(font_name: cli.File, texts: [cli.AnyText], is_ascii: Bool) {
   font = load(font_name)
-  text = if texts.is_empty() { as_text(io.read_stdin()) } else { lines_of(texts) }
-  lines = text.lines().map(line => line.char_list())
+  lines = if texts.is_empty() {
+    as_text(io.read_stdin()).lines().map(line => line.char_list())
+  } else {
+    texts.flat_map(argument => lines_of(text_of(argument)).map(line => line.char_list()))
+  }
+
   warn_of(font.lacking(lines.flatten()))
 
   renderer = Renderer(font)
@@ -121,15 +125,19 @@ fn list_missing(font_name: cli.File, strings: [cli.File]) -> Bool {
 fn read_strings(files: [cli.File]) -> Usage {
   var usage = Usage()
   for file in files {
-    usage.add(printf.replace_control_chars(file.text()), io.read_text(file.path()))
+    usage.add(printf.replace_control_chars(file.text()), io.read_text(file.path()).lines())
   }
 
   usage
 }
 
-fn lines_of(arguments: [cli.AnyText]) -> Text {
-  as_text(system.raw_name_bytes(arguments.map(argument => "{argument.text()}\n").join("")))
+// Its lines all end in a plain LF.
+fn text_of(argument: cli.AnyText) -> Text {
+  as_text(system.raw_name_bytes(argument.text())).replace("\r\n", "\n")
 }
+
+// An argument isn't a file, so a U+FEFF at its start is a character, which `lines` would drop.
+fn lines_of(argument: Str) -> List<Str> { argument.split('\n').list() }
 
 fn as_text(bytes: [u8]) -> Text {
   bytes.utf8() else fail Failure { message: "the text isn't UTF-8" }

@@ -78,6 +78,22 @@ test "a subset draws its strings as the full font does, and has no other letters
   })
 }
 
+test "an argument keeps a U+FEFF at its start, and a CR at its end" with scenarios {
+  with_tool(() => {
+    write_file("odd.txt", "height 1\nletter a\n#.\nletter U+FEFF\n##.\nletter U+D\n###.")
+    write_file("empty", "")
+    expect run_command("build odd.txt -o odd").exit_code == 0
+
+    keep = each("--keep '\u{feff}' --keep 'a\r'", "--keep 'a\r' --keep '\u{feff}'")
+    expect run_command("subset odd empty {keep} -o small").exit_code == 0
+    expect read_file_bytes("small") == read_file_bytes("odd")
+    expect run_command("render odd --ascii '\u{feff}a\r'")
+      == CommandResult { stdout: "##.#.###.\n" }
+    expect run_command("render odd --ascii 'a\r\na\n' ''")
+      == CommandResult { stdout: "#.\n#.\n.\n.\n" }
+  })
+}
+
 test "missing lists each lacking character once, and exits with 1 if there are any" with scenarios {
   with_tool(() => {
     write_file("en", "lol\nló-\n")

@@ -7,9 +7,9 @@ data Place { file: Text, line: Int }
 
 pub fn Usage.new() -> Usage { Usage {} }
 
-// `strings` has a string on each line. A line's ending isn't part of its string.
-pub fn Usage.add(edit self, file: Str, strings: Str) {
-  for index, line in strings.lines() {
+// Each line is one string, without its line ending.
+pub fn Usage.add(edit self, file: Str, lines: [Str]) {
+  for index, line in lines {
     for character in line.chars {
       _ = @first_seen.get_or_insert_by(character, () => Place { file, line: index + 1 })
     }
@@ -29,8 +29,8 @@ pub fn Usage.describe(self, character: Char) -> Text {
 
 test "every character counts, apart from line endings and a byte-order mark" {
   var usage = Usage()
-  usage.add("en", "\u{feff}a \r\n\n\tb\n")
-  usage.add("fr", "b\née\u{301}")
+  usage.add("en", "\u{feff}a \r\n\n\tb\n".lines())
+  usage.add("fr", "b\née\u{301}".lines())
   expect usage.characters() == ['a', ' ', '\t', 'b', 'é', 'e', '\u{301}']
   expect usage.describe('b') == "U+0062\tb\ten:3"
   expect usage.describe('\u{301}') == "U+0301\t\tfr:2"
