@@ -7,10 +7,11 @@ import ./characters
 import ./compile { compile }
 import ./font { Font }
 import ./font_file
+import ./meaning { agrees_with, is_used }
 import ./render { Renderer }
 import ./subset { subset }
 import ./terminal_art
-import ./usage { Usage }
+import ./usage { Usage, appears_in }
 
 // Builds binary bitmap fonts, and cuts them down to the characters that a product needs.
 type Command =
@@ -75,14 +76,50 @@ fn build(source: cli.File, out: Path) {
   io.print_error(summary(font, size))
 }
 
+// Whether a character is on some line of a text file that has been read.
+spec fn is_in_files(character: Char) -> Bool {
+  any io.read_text returned text { appears_in(text.lines(), character) }
+}
+
+spec fn is_in_arguments(character: Char) -> Bool {
+  any text_of returned text { appears_in(lines_of(text), character) }
+}
+
 fn cut_down(font_name: cli.File, strings: [cli.File], extra: [cli.AnyText], out: Path) {
+  // Every file of strings and every --keep is read.
+  claim before save(_, _) {
+    every file in strings { io.read_text(file.path()) returned _ }
+  }
+
+  claim before save(_, _) {
+    every argument in extra { text_of(argument) returned _ }
+  }
+
+  // What's saved has just those of their characters that the full font has, and draws them alike.
+  claim before save(small, _) {
+    last load(font_name) returned full and agrees_with(small, full) and every c: Char {
+      small.characters.has(c) == (full.characters.has(c) and (is_in_files(c) or is_in_arguments(c)))
+    }
+  }
+
+  claim before save(small, _) {
+    every id in 0..small.glyphs.size { is_used(small, id) }
+  }
+
+  // The warning has just the others.
+  claim before warn_of(lacking) {
+    last load(font_name) returned full and every c: Char {
+      lacking.has(c) == (not full.characters.has(c) and (is_in_files(c) or is_in_arguments(c)))
+    }
+  }
+
+  claim if succeeds { warn_of called and save returned _ }
+
   refuse_to_replace(font_name.path(), out)
   for file in strings { refuse_to_replace(file.path(), out) }
 
   full = load(font_name)
-  var usage = read_strings(strings)
-  for argument in extra { usage.add("--keep", lines_of(text_of(argument))) }
-  wanted = usage.characters()
+  wanted = wanted_characters(strings, extra)
   warn_of(full.lacking(wanted))
 
   small = subset(full, Set.of(wanted))
@@ -112,17 +149,69 @@ fn render(font_name: cli.File, texts: [cli.AnyText], is_ascii: Bool) {
 
 // Returns whether the font has every character.
 fn list_missing(font_name: cli.File, strings: [cli.File]) -> Bool {
+  claim if succeeds {
+    every file in strings { io.read_text(file.path()) returned _ }
+  }
+
+  claim if succeeds {
+    last load(font_name) returned font
+      and result == every c: Char { font.characters.has(c) or not is_in_files(c) }
+  }
+
+  // The list has each character of those files that the font lacks, and no other.
+  claim if succeeds { print_lacking returned _ }
+  claim before print_lacking(lacking, _) {
+    last load(font_name) returned font and every c: Char {
+      lacking.has(c) == (is_in_files(c) and not font.characters.has(c))
+    }
+  }
+
   font = load(font_name)
   usage = read_strings(strings)
   lacking = font.lacking(usage.characters())
-  io.with_stdout(add => {
-    for character in lacking { add("{usage.describe(character)}\n") }
-  })
-
+  print_lacking(lacking, usage)
+  prove lacking.is_empty() or lacking.has(lacking[0])
   lacking.is_empty()
 }
 
+fn print_lacking(lacking: [Char], usage: Usage) {
+  io.with_stdout(add => {
+    for character in lacking { add("{usage.describe(character)}\n") }
+  })
+}
+
+fn wanted_characters(files: [cli.File], extra: [cli.AnyText]) -> List<Char> {
+  claim if succeeds {
+    every file in files { io.read_text(file.path()) returned _ }
+  }
+
+  claim if succeeds {
+    every argument in extra { text_of(argument) returned _ }
+  }
+
+  claim if succeeds {
+    every c: Char { result.has(c) == (is_in_files(c) or is_in_arguments(c)) }
+  }
+
+  var usage = read_strings(files)
+  for argument in extra {
+    invariant every c: Char { usage.has(c) == (is_in_files(c) or is_in_arguments(c)) }
+
+    usage.add("--keep", lines_of(text_of(argument)))
+  }
+
+  usage.characters()
+}
+
 fn read_strings(files: [cli.File]) -> Usage {
+  claim if succeeds {
+    every file in files { io.read_text(file.path()) returned _ }
+  }
+
+  claim if succeeds {
+    every c: Char { result.has(c) == is_in_files(c) }
+  }
+
   var usage = Usage()
   for file in files {
     usage.add(printf.replace_control_chars(file.text()), io.read_text(file.path()).lines())

@@ -5,18 +5,39 @@ pub type Usage { first_seen: Map<Char, Place> = Map() }
 
 data Place { file: Text, line: Int }
 
+pub spec fn appears_in(lines: [Str], character: Char) -> Bool {
+  any line in lines { line.char_list().has(character) }
+}
+
+pub spec fn Usage.has(self, character: Char) -> Bool { @first_seen.has(character) }
+
 pub fn Usage.new() -> Usage { Usage {} }
 
 // Each line is one string, without its line ending.
 pub fn Usage.add(edit self, file: Str, lines: [Str]) {
+  claim every c: Char { @has(c) == ((old self).has(c) or appears_in(lines, c)) }
+
   for index, line in lines {
+    invariant every c: Char {
+      @has(c) == ((old self).has(c) or any done in 0..index { lines[done].char_list().has(c) })
+    }
+
+    spec before = self
     for character in line.chars {
+      invariant every c: Char {
+        (@has(c) or _rest.char_list().has(c)) == (before.has(c) or line.char_list().has(c))
+      }
+
       _ = @first_seen.get_or_insert_by(character, () => Place { file, line: index + 1 })
     }
   }
 }
 
-pub fn Usage.characters(self) -> List<Char> { @first_seen.keys() }
+pub fn Usage.characters(self) -> List<Char> {
+  claim every c: Char { result.has(c) == @has(c) }
+
+  @first_seen.keys()
+}
 
 // A line for a report, with tabs between the code, the character and where it's first used.
 pub fn Usage.describe(self, character: Char) -> Text {
