@@ -1,8 +1,14 @@
 // Turns a source into a font: looks up names, crops drawings and puts parts before their users.
+part compile_proofs
+
 import graph
 import ./bitmap { Bitmap, Point }
 import ./font { Class, Font, Glyph, GlyphId, Kerning, Part, max_classes }
+import ./meaning { glyph_ink }
 import ./source { Definition, Kern, Membership, Mistake, Name }
+import ./source_meaning {
+  bottoms_out, drawn_advance, drawn_ink, has_letters_of, has_no_loop, own_advance, position_of,
+}
 
 // The position of each name's definition in the source.
 type Directory { positions: Map<Name, Int> }
@@ -11,6 +17,10 @@ type Directory { positions: Map<Name, Int> }
 type Classes { side: Text, named: Map<Text, Class> = Map(), members: Map<Int, Class> = Map() }
 
 pub fn compile(text: Str) -> Font fails Mistake {
+  claim if succeeds { result.height == source.parse(text).height }
+  claim if succeeds { has_letters_of(result, source.parse(text).definitions) }
+  claim if succeeds { has_no_loop(source.parse(text).definitions) }
+
   parsed = source.parse(text)
   definitions = parsed.definitions
   directory = Directory(definitions)
@@ -19,13 +29,19 @@ pub fn compile(text: Str) -> Font fails Mistake {
 
   var font = Font(parsed.height, kerning_table(parsed.kerns, left, right))
   var ids = List<GlyphId?>.filled(definitions.size, none)
-  for position in parts_first(definitions, directory) {
-    definition = definitions[position]
-    parts = definition.parts.map(part => {
-      glyph = ids[directory.find(part.name, part.line)] else panic("parts are added first")
-      Part { glyph, dx: part.dx, dy: part.dy }
-    })
+  order = parts_first(definitions, directory)
+  for done, position in order {
+    invariant font.glyphs.size == done and font.height == parsed.height
+    invariant every at, id in ids {
+      if id is some(n) { n < done and Int(order[n]) == at }
+    }
 
+    invariant are_compiled(font.glyphs, definitions, order)
+    invariant are_assigned(font, definitions, order)
+
+    definition = definitions[position]
+    parts = parts_of(definition, directory, ids)
+    prove are_parts_of(parts, definition, definitions, order)
     glyph = Glyph {
       advance: advance_of(definition, parts, font),
       drawing: crop(definition),
@@ -34,17 +50,50 @@ pub fn compile(text: Str) -> Font fails Mistake {
       right_class: right.members.get(position),
     }
 
+    prove has_rows_of(glyph.drawing, definition)
     id = font.add_glyph(glyph) catch refusal { fail mistake_in(definition, refusal.message) }
     ids[position] = id
-    for name in definition.names {
-      if name is :letter(character) { font.assign(character, id) }
-    }
+    assign_letters(edit font, definition.names, id)
   }
 
+  proof letters_are_as_drawn(font, definitions, order)
   font
 }
 
+fn parts_of(definition: Definition, directory: Directory, ids: [GlyphId?]) -> List<Part> {
+  claim if succeeds {
+    result.size == definition.parts.size and every at, part in definition.parts {
+      directory.positions.get(part.name) is some(used)
+        and 0 <= used < ids.size
+        and ids[used] == result[at].glyph
+        and result[at].dx == part.dx
+        and result[at].dy == part.dy
+    }
+  }
+
+  definition.parts.map(part => {
+    glyph = ids[directory.find(part.name, part.line)] else panic("parts are added first")
+    Part { glyph, dx: part.dx, dy: part.dy }
+  })
+}
+
+fn assign_letters(edit font: Font, names: [Name], id: GlyphId) {
+  proved require id < font.glyphs.size
+  claim font.height == old font.height and font.kerning == old font.kerning
+  claim font.glyphs == old font.glyphs
+  claim every c: Char {
+    font.characters.get(c)
+      == if names.has(:letter(c)) { some(id) } else { (old font).characters.get(c) }
+  }
+
+  for name in names {
+    if name is :letter(character) { font.assign(character, id) }
+  }
+}
+
 fn Directory.new(definitions: [Definition]) -> Directory {
+  claim if succeeds { result.lists(definitions) }
+
   var positions = Map<Name, Int>()
   for position, definition in definitions {
     for name in definition.names {
@@ -66,6 +115,8 @@ fn Directory.find(self, name: Name, line: Int) -> Int {
 
 // Orders the definitions so that each follows its parts, and rejects a loop, even an unused one.
 fn parts_first(definitions: [Definition], directory: Directory) -> List<u32> {
+  claim if succeeds { is_order_of(result, definitions) }
+
   uses = definitions.map(each => each.parts.map(part => directory.find(part.name, part.line)))
   graph.Graph.of_lists(uses).reverse_toposort() catch cycle {
     first = definitions[cycle.nodes[0]]
@@ -103,6 +154,14 @@ fn crop(definition: Definition) -> Bitmap {
 // With no `advance` line, the pen moves to the drawing's right edge, or else as the first part
 // does.
 fn advance_of(definition: Definition, parts: [Part], font: Font) -> u8 {
+  claim if succeeds {
+    if own_advance(definition) is some(own) {
+      result == own
+    } else {
+      parts.size > 0 and font.glyphs.get(parts[0].glyph) is some(used) and result == used.advance
+    }
+  }
+
   if definition.advance is some(advance) { return advance }
   if definition.rows.first() is some(row) {
     (left, _) = definition.offset else (0, 0)

@@ -1,0 +1,88 @@
+// What a source says that its letters look like, as README.md describes it. These definitions never
+// run: the compiler is proved to make a font that follows them.
+import ./bitmap { Point }
+import ./font { Font }
+import ./meaning { advance_of, letter_ink }
+import ./source { Definition, Name }
+
+pub spec fn position_of(definitions: [Definition], name: Name) -> Int? {
+  opaque
+
+  claim if result is some(at) {
+    0 <= at < definitions.size and definitions[at].names.has(name)
+  }
+
+  claim if result is none {
+    every definition in definitions { not definition.names.has(name) }
+  }
+
+  Int(try definitions.find_where(definition => definition.names.has(name)))
+}
+
+// Whether every chain of `use` lines from this definition ends within `depth` definitions. No depth
+// is enough for one that leads to a loop, or to a name that isn't defined.
+pub spec fn bottoms_out(definitions: [Definition], position: Int, depth: Int) -> Bool {
+  decreases max(depth, 0)
+
+  depth > 0 and definitions.get(position) is some(definition) and every part in definition.parts {
+    position_of(definitions, part.name) is some(used) and bottoms_out(definitions, used, depth - 1)
+  }
+}
+
+// A definition has ink wherever its rows do, or a definition that it uses.
+pub spec fn drawn_ink(
+  definitions: [Definition],
+  position: Int,
+  x: Int,
+  y: Int,
+  depth: Int,
+) -> Bool {
+  decreases max(depth, 0)
+
+  if depth <= 0 { return false }
+  definition = definitions.get(position) else return false
+  definition.has_ink(x, y) or any part in definition.parts {
+    position_of(definitions, part.name) is some(used)
+      and drawn_ink(definitions, used, x - part.dx, y - part.dy, depth - 1)
+  }
+}
+
+// Its `advance`, or else the right edge of its rows, or else the advance of its first part.
+pub spec fn drawn_advance(definitions: [Definition], position: Int, depth: Int) -> Int {
+  decreases max(depth, 0)
+
+  if depth <= 0 { return 0 }
+  definition = definitions.get(position) else return 0
+  if own_advance(definition) is some(advance) { return advance }
+  first = definition.parts.first() else return 0
+  used = position_of(definitions, first.name) else return 0
+  drawn_advance(definitions, used, depth - 1)
+}
+
+pub spec fn own_advance(definition: Definition) -> Int? {
+  if definition.advance is some(advance) { return Int(advance) }
+  row = try definition.rows.first()
+  (left, _) = definition.offset else (0, 0)
+  max(left + row.size, 0)
+}
+
+// No definition is assembled from itself, even if no letter uses it.
+pub spec fn has_no_loop(definitions: [Definition]) -> Bool {
+  every position in 0..definitions.size { bottoms_out(definitions, position, definitions.size) }
+}
+
+// The font has just the letters that are defined, each with the ink and the advance that it's
+// given.
+pub spec fn has_letters_of(font: Font, definitions: [Definition]) -> Bool {
+  (every c: Char {
+    font.characters.has(c) == (position_of(definitions, :letter(c)) is not none)
+  })
+    and every c, _ in font.characters {
+      position_of(definitions, :letter(c)) is some(position)
+        and advance_of(font, c) == drawn_advance(definitions, position, definitions.size)
+        and every p: Point {
+          letter_ink(font, c, p.x, p.y)
+            == drawn_ink(definitions, position, p.x, p.y, definitions.size)
+        }
+    }
+}
