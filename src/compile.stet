@@ -5,9 +5,10 @@ import graph
 import ./bitmap { Bitmap, Point }
 import ./font { Class, Font, Glyph, GlyphId, Kerning, Part, max_classes }
 import ./meaning { glyph_ink }
-import ./source { Definition, Kern, Membership, Mistake, Name }
+import ./source { Definition, Kern, Membership, Mistake, Name, Source }
 import ./source_meaning {
-  bottoms_out, drawn_advance, drawn_ink, has_letters_of, has_no_loop, own_advance, position_of,
+  applies_to, bottoms_out, drawn_advance, drawn_ink, has_kerning_of, has_letters_of, has_no_loop,
+  is_member, own_advance, position_of,
 }
 
 // The position of each name's definition in the source.
@@ -19,6 +20,7 @@ type Classes { side: Text, named: Map<Text, Class> = Map(), members: Map<Int, Cl
 pub fn compile(text: Str) -> Font fails Mistake {
   claim if succeeds { result.height == source.parse(text).height }
   claim if succeeds { has_letters_of(result, source.parse(text).definitions) }
+  claim if succeeds { has_kerning_of(result, source.parse(text)) }
   claim if succeeds { has_no_loop(source.parse(text).definitions) }
 
   parsed = source.parse(text)
@@ -30,6 +32,7 @@ pub fn compile(text: Str) -> Font fails Mistake {
   var font = Font(parsed.height, kerning_table(parsed.kerns, left, right))
   var ids = List<GlyphId?>.filled(definitions.size, none)
   order = parts_first(definitions, directory)
+  spec kerning = font.kerning
   for done, position in order {
     invariant font.glyphs.size == done and font.height == parsed.height
     invariant every at, id in ids {
@@ -38,6 +41,7 @@ pub fn compile(text: Str) -> Font fails Mistake {
 
     invariant are_compiled(font.glyphs, definitions, order)
     invariant are_assigned(font, definitions, order)
+    invariant font.kerning == kerning and have_classes(font.glyphs, order, left, right)
 
     definition = definitions[position]
     parts = parts_of(definition, directory, ids)
@@ -57,6 +61,7 @@ pub fn compile(text: Str) -> Font fails Mistake {
   }
 
   proof letters_are_as_drawn(font, definitions, order)
+  proof kerning_is_as_given(font, parsed, directory, order, left, right)
   font
 }
 
@@ -176,15 +181,34 @@ fn advance_of(definition: Definition, parts: [Part], font: Font) -> u8 {
 }
 
 fn Classes.new(side: Str, memberships: [Membership], directory: Directory) -> Classes {
+  claim if succeeds { result.follow(memberships, directory) }
+
   var classes = Classes { side }
-  for membership in memberships {
+  for done, membership in memberships {
+    invariant are_distinct(classes.named)
+    invariant every _, number in classes.named { number < classes.named.size }
+    invariant every at in 0..done {
+      classes.include(memberships[at].class, memberships[at].letters, directory)
+    }
+
+    invariant classes.come_from(memberships, directory)
+
     line = membership.line
     class = classes.named.get(membership.class)
       else Class.of(classes.named.size)
       else fail Mistake { line, message: "a font can hold only {max_classes} {side} classes" }
     classes.named[membership.class] = class
 
-    for letter in membership.letters {
+    spec named = classes.named
+    for added, letter in membership.letters {
+      invariant identical(classes.named, named)
+      invariant every at in 0..done {
+        classes.include(memberships[at].class, memberships[at].letters, directory)
+      }
+
+      invariant classes.include(membership.class, membership.letters[..added], directory)
+      invariant classes.come_from(memberships, directory)
+
       name = Name.letter(letter)
       position = directory.find(name, line)
       if classes.members.get(position) is some(other) and other != class {
@@ -203,9 +227,19 @@ fn Classes.find(self, name: Str, line: Int) -> Class {
 }
 
 fn kerning_table(kerns: [Kern], left: Classes, right: Classes) -> Kerning {
+  claim if succeeds { is_table_of(result, kerns, left, right) }
+
   var rows = List.filled(left.named.size, List.filled(right.named.size, i8(0)))
   var lines = Map<(Class, Class), Int>()
-  for kern in kerns {
+  for done, kern in kerns {
+    invariant has_kerns(rows, kerns[..done], left, right)
+    invariant has_only_kerns(rows, kerns, left, right)
+    invariant every earlier in kerns[..done] {
+      left.named.get(earlier.left_class) is some(r)
+        and right.named.get(earlier.right_class) is some(c)
+        and lines.has((r, c))
+    }
+
     row = left.find(kern.left_class, kern.line)
     column = right.find(kern.right_class, kern.line)
     if lines.get((row, column)) is some(first) {

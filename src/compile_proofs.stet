@@ -161,3 +161,127 @@ proof fn letters_are_as_drawn(font: Font, definitions: [Definition], order: [u32
     ink_is_as_drawn(font.glyphs, definitions, order, id, p.x, p.y, depth)
   }
 }
+
+// Each class has a number of its own, and each definition is in the class that the lines give it.
+spec fn Classes.follow(self, lines: [Membership], directory: Directory) -> Bool {
+  are_distinct(@named)
+    and @come_from(lines, directory)
+    and every line in lines { @include(line.class, line.letters, directory) }
+}
+
+spec fn Classes.include(self, class: Str, letters: [Char], directory: Directory) -> Bool {
+  every letter in letters {
+    directory.positions.get(:letter(letter)) is some(position)
+      and @members.get(position) is some(number)
+      and @named.get(class) == number
+  }
+}
+
+spec fn Classes.come_from(self, lines: [Membership], directory: Directory) -> Bool {
+  every position, number in @members {
+    any line in lines {
+      @named.get(line.class) == number
+        and any letter in line.letters { directory.positions.get(:letter(letter)) == position }
+    }
+  }
+}
+
+proof fn members_are_as_given(
+  classes: Classes,
+  lines: [Membership],
+  directory: Directory,
+  definitions: [Definition],
+  class: Str,
+  position: u32,
+) {
+  require directory.lists(definitions), classes.follow(lines, directory)
+  claim is_member(definitions, lines, class, position)
+    == (classes.members.get(position) is some(number) and classes.named.get(class) == number)
+}
+
+spec fn are_distinct(named: Map<Text, Class>) -> Bool {
+  every name, number in named {
+    every other, other_number in named {
+      if number == other_number { name == other }
+    }
+  }
+}
+
+spec fn is_table_of(kerning: Kerning, kerns: [Kern], left: Classes, right: Classes) -> Bool {
+  has_kerns(kerning.rows, kerns, left, right) and has_only_kerns(kerning.rows, kerns, left, right)
+}
+
+spec fn has_kerns(rows: [List<i8>], kerns: [Kern], left: Classes, right: Classes) -> Bool {
+  every kern in kerns {
+    left.named.get(kern.left_class) is some(row)
+      and right.named.get(kern.right_class) is some(column)
+      and row < rows.size
+      and column < rows[row].size
+      and rows[row][column] == kern.pixels
+  }
+}
+
+spec fn has_only_kerns(rows: [List<i8>], kerns: [Kern], left: Classes, right: Classes) -> Bool {
+  every row in 0..rows.size {
+    every column in 0..rows[row].size {
+      rows[row][column] == 0 or any kern in kerns {
+        left.named.get(kern.left_class) is some(r)
+          and r == row
+          and right.named.get(kern.right_class) is some(c)
+          and c == column
+      }
+    }
+  }
+}
+
+spec fn have_classes(glyphs: [Glyph], order: [u32], left: Classes, right: Classes) -> Bool {
+  glyphs.size <= order.size and every id, glyph in glyphs {
+    glyph.left_class == left.members.get(order[id])
+      and glyph.right_class == right.members.get(order[id])
+  }
+}
+
+proof fn kerning_is_as_given(
+  font: Font,
+  parsed: Source,
+  directory: Directory,
+  order: [u32],
+  left: Classes,
+  right: Classes,
+) {
+  require are_assigned(font, parsed.definitions, order),
+    have_classes(font.glyphs, order, left, right)
+  require directory.lists(parsed.definitions)
+  require left.follow(parsed.left, directory), right.follow(parsed.right, directory)
+  require is_table_of(font.kerning, parsed.kerns, left, right)
+  claim has_kerning_of(font, parsed)
+
+  prove every a, first in font.characters {
+    every b, second in font.characters {
+      every kern in parsed.kerns {
+        applies_to(parsed, kern, a, b)
+          == (font.glyphs[first].left_class is some(row)
+            and left.named.get(kern.left_class) == row
+            and font.glyphs[second].right_class is some(column)
+            and right.named.get(kern.right_class) == column)
+      }
+    }
+  } by {
+    members_are_as_given(
+      left,
+      parsed.left,
+      directory,
+      parsed.definitions,
+      kern.left_class,
+      order[first],
+    )
+    members_are_as_given(
+      right,
+      parsed.right,
+      directory,
+      parsed.definitions,
+      kern.right_class,
+      order[second],
+    )
+  }
+}

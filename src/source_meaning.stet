@@ -2,8 +2,8 @@
 // run: the compiler is proved to make a font that follows them.
 import ./bitmap { Point }
 import ./font { Font }
-import ./meaning { advance_of, letter_ink }
-import ./source { Definition, Name }
+import ./meaning { advance_of, kerning_of, letter_ink }
+import ./source { Definition, Kern, Membership, Name, Source }
 
 pub spec fn position_of(definitions: [Definition], name: Name) -> Int? {
   opaque
@@ -85,4 +85,37 @@ pub spec fn has_letters_of(font: Font, definitions: [Definition]) -> Bool {
             == drawn_ink(definitions, position, p.x, p.y, definitions.size)
         }
     }
+}
+
+// Whether one of these lines puts a letter of the definition at `position` in the class.
+pub spec fn is_member(
+  definitions: [Definition],
+  lines: [Membership],
+  class: Str,
+  position: Int,
+) -> Bool {
+  any line in lines {
+    line.class == class
+      and any letter in line.letters { position_of(definitions, :letter(letter)) == position }
+  }
+}
+
+pub spec fn applies_to(source: Source, kern: Kern, left: Char, right: Char) -> Bool {
+  position_of(source.definitions, :letter(left)) is some(first)
+    and position_of(source.definitions, :letter(right)) is some(second)
+    and is_member(source.definitions, source.left, kern.left_class, first)
+    and is_member(source.definitions, source.right, kern.right_class, second)
+}
+
+// Each pair of letters is kerned by the `kern` line for their classes, or not at all if there's
+// none.
+pub spec fn has_kerning_of(font: Font, source: Source) -> Bool {
+  every left, _ in font.characters {
+    every right, _ in font.characters {
+      pixels = kerning_of(font, left, right)
+      (every kern in source.kerns {
+        if applies_to(source, kern, left, right) { pixels == kern.pixels }
+      }) and (pixels == 0 or any kern in source.kerns { applies_to(source, kern, left, right) })
+    }
+  }
 }
