@@ -42,6 +42,9 @@ Subset is cli.Cli { out as "-o --out FONT", keep as "--keep TEXT" }
 // Ends the run with exit code 2.
 data Failure { message: Text }
 
+// Only `save` writes a file, so a command that's added later gets its check too.
+claim never uses files except [files.read, save]
+
 fn main() -> u8 {
   command = cli.read<Command>("bitfont") catch e { return cli.report(e) }
   run(command) catch failure {
@@ -66,6 +69,13 @@ fn run(command: Command) -> u8 {
 }
 
 fn build(source: cli.File, out: Path) {
+  // What's saved is the font that the source describes.
+  claim before save(font, _) {
+    last io.read_text(source.path()) returned text and identical(font, compile(text))
+  }
+
+  claim if succeeds { save returned _ }
+
   refuse_to_replace(source.path(), out)
   text = io.read_text(source.path())
   font = compile(text) catch mistake {
@@ -233,12 +243,19 @@ fn as_text(bytes: [u8]) -> Text {
 }
 
 fn load(file: cli.File) -> Font {
+  claim if succeeds {
+    last io.read(file.path()) returned bytes and identical(result, font_file.decode(bytes))
+  }
+
   bytes = io.read(file.path())
   font_file.decode(bytes) catch problem { fail Failure { message: "{file.text()}: {problem}" } }
 }
 
 // Returns the file's size.
 fn save(font: Font, out: Path) -> Int {
+  claim never uses files except [io.save_or_print]
+  claim before io.save_or_print { font_file.decode(font_file.encode(font)) == font }
+
   // The encoder isn't proved, so this makes sure that the file is the font that the proofs are
   // about.
   bytes = font_file.encode(font)
