@@ -118,3 +118,17 @@ pub spec fn is_used(font: Font, id: Int) -> Bool {
     any part in user.parts { part.glyph == id }
   }
 }
+
+// Each class has a character in it, and changes the spacing of some pair.
+pub spec fn has_no_idle_class(font: Font) -> Bool {
+  table = font.kerning.rows
+  (every row in 0..table.size {
+    (any _, id in font.characters { font.glyphs[id].left_class is some(class) and class == row })
+      and any column in 0..font.kerning.column_count { table[row][column] != 0 }
+  })
+    and every column in 0..font.kerning.column_count {
+      (any _, id in font.characters {
+        font.glyphs[id].right_class is some(class) and class == column
+      }) and any row in 0..table.size { table[row][column] != 0 }
+    }
+}

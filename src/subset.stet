@@ -4,8 +4,8 @@ part subset_proofs
 import ./bitmap { Point }
 import ./font { Class, Font, Glyph, GlyphId, Kerning, Part, max_classes }
 import ./meaning {
-  advance_of, agrees_with, can_draw, frame_of, glyph_ink, is_used, kerning_of, letter_area,
-  letter_ink, pen_at, text_ink,
+  advance_of, agrees_with, can_draw, frame_of, glyph_ink, has_no_idle_class, is_used, kerning_of,
+  letter_area, letter_ink, pen_at, text_ink,
 }
 import ./render { Line, Renderer, max_text_size }
 
@@ -23,6 +23,7 @@ pub fn subset(full: Font, wanted: Set<Char>) -> Font {
 
   claim agrees_with(result, full)
   claim every id in 0..result.glyphs.size { is_used(result, id) }
+  claim has_no_idle_class(result)
   claim never panics
   claim terminates
 
@@ -79,6 +80,13 @@ pub fn subset(full: Font, wanted: Set<Char>) -> Font {
     }
   }
 
+  prove every c, id in full.characters {
+    if wanted.has(c) {
+      small.characters.get(c) is some(n) and classes.renumbers(full.glyphs[id], small.glyphs[n])
+    }
+  }
+
+  proof classes_stay_needed(full, small, is_letter, classes)
   small
 }
 
@@ -150,6 +158,7 @@ fn with_parts(full: Font, is_letter: [Bool]) -> List<Bool> {
 fn classes_between(full: Font, is_letter: [Bool]) -> KeptClasses {
   proved require is_letter.size == full.glyphs.size
   claim result.fits(full.kerning)
+  claim result.are_needed(full, is_letter)
   claim every a, left in full.glyphs {
     every b, right in full.glyphs {
       if is_letter[a]
@@ -172,6 +181,14 @@ fn classes_between(full: Font, is_letter: [Bool]) -> KeptClasses {
       if is_letter[done] and full.glyphs[done].right_class is some(class) { rights.has(class) }
     }
 
+    invariant every class in lefts {
+      any at, each in full.glyphs { is_letter[at] and each.left_class == class }
+    }
+
+    invariant every class in rights {
+      any at, each in full.glyphs { is_letter[at] and each.right_class == class }
+    }
+
     if not is_letter[id] { continue }
     if glyph.left_class is some(class) { lefts.add(class) }
     if glyph.right_class is some(class) { rights.add(class) }
@@ -188,7 +205,7 @@ fn classes_between(full: Font, is_letter: [Bool]) -> KeptClasses {
 
 fn in_order(classes: Set<Class>, class_count: Int) -> List<Class> {
   proved require 0 <= class_count <= max_classes
-  claim result.size <= class_count
+  claim result.size <= class_count and is_rising(result)
   claim every class: Class {
     result.has(class) == (class < class_count and classes.has(class))
   }

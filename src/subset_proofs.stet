@@ -107,3 +107,50 @@ proof fn same_text(full: Font, small: Font, text: [Char]) {
     same_pen(full, small, text, index)
   }
 }
+
+spec fn is_rising(classes: [Class]) -> Bool {
+  every later in 0..classes.size {
+    every earlier in 0..later { classes[earlier] < classes[later] }
+  }
+}
+
+// Each class is there once, has a kept letter in it, and is kerned with another that's kept.
+spec fn KeptClasses.are_needed(self, full: Font, is_letter: [Bool]) -> Bool {
+  opaque
+
+  @fits(full.kerning)
+    and is_letter.size == full.glyphs.size
+    and is_rising(@left)
+    and is_rising(@right)
+    and (every row in @left {
+      any id, glyph in full.glyphs { is_letter[id] and glyph.left_class == row }
+    })
+    and (every column in @right {
+      any id, glyph in full.glyphs { is_letter[id] and glyph.right_class == column }
+    })
+    and (every row in @left {
+      any column in @right { full.kerning.rows[row][column] != 0 }
+    })
+    and every column in @right {
+      any row in @left { full.kerning.rows[row][column] != 0 }
+    }
+}
+
+proof fn classes_stay_needed(full: Font, small: Font, is_letter: [Bool], classes: KeptClasses) {
+  require classes.are_needed(full, is_letter),
+    classes.fits(full.kerning),
+    is_letter.size == full.glyphs.size
+  require small.kerning.rows.size == classes.left.size,
+    small.kerning.column_count == classes.right.size
+  require every i, row in classes.left {
+    every j, column in classes.right { small.kerning.rows[i][j] == full.kerning.rows[row][column] }
+  }
+
+  require every id, glyph in full.glyphs {
+    if is_letter[id] {
+      any _, n in small.characters { classes.renumbers(glyph, small.glyphs[n]) }
+    }
+  }
+
+  claim has_no_idle_class(small)
+}
