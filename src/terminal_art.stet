@@ -42,3 +42,28 @@ test "both styles, with an odd number of rows" {
   expect as_ascii(image) == "#.#.\n#..#\n.#..\n"
   expect as_blocks(image) == "█ ▀▄\n ▀\n"
 }
+
+type Near = Int where -4 <= it <= 4
+
+test "each style reads back as the pixels that it was given" (dots: List<(Near, Near)>) {
+  pixels = dots.map(((x, y)) => (Int(x), Int(y)))
+  image = Bitmap.of_pixels(pixels)
+  (left, top) = (image.area.left, image.area.top)
+
+  var from_ascii = Set<(Int, Int)>(), from_blocks = Set<(Int, Int)>()
+  for y, row in as_ascii(image).lines() {
+    expect row.size == image.area.width()
+    for x, mark in row.char_list() {
+      if mark == '#' { from_ascii.add((left + x, top + y)) }
+    }
+  }
+
+  for y, row in as_blocks(image).lines() {
+    for x, mark in row.char_list() {
+      if mark is '█' | '▀' { from_blocks.add((left + x, top + 2 * y)) }
+      if mark is '█' | '▄' { from_blocks.add((left + x, top + 2 * y + 1)) }
+    }
+  }
+
+  expect from_ascii == Set.of(pixels) and from_blocks == Set.of(pixels)
+}
