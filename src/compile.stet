@@ -137,11 +137,6 @@ fn crop(definition: Definition) -> Bitmap {
   (left, top) = definition.offset else (0, 0)
   var pixels = List<(Int, Int)>()
   for y, row in definition.rows {
-    invariant every p: Point {
-      (any at in pixels { at.0 == p.x and at.1 == p.y })
-        == (p.y < top + y and definition.has_ink(p.x, p.y))
-    }
-
     for x, pixel in row.bytes {
       invariant every p: Point {
         (any at in pixels { at.0 == p.x and at.1 == p.y })

@@ -62,7 +62,6 @@ proof fn glyph_bottoms_out(
   claim bottoms_out(definitions, order[id], depth)
   decreases id
 
-  prove are_parts_of(glyphs[id].parts, definitions[order[id]], definitions, order)
   prove every at, part in definitions[order[id]].parts {
     position_of(definitions, part.name) is some(used) and bottoms_out(definitions, used, depth - 1)
   } by {
@@ -80,8 +79,6 @@ proof fn advance_is_as_drawn(
   require are_compiled(glyphs, definitions, order), 0 <= id < glyphs.size, id < depth
   claim glyphs[id].advance == drawn_advance(definitions, order[id], depth)
   decreases id
-
-  prove are_parts_of(glyphs[id].parts, definitions[order[id]], definitions, order)
 
   if glyphs[id].parts.first() is some(first) {
     advance_is_as_drawn(glyphs, definitions, order, first.glyph, depth - 1)
@@ -102,10 +99,6 @@ proof fn ink_is_as_drawn(
   decreases id
 
   definition = definitions[order[id]]
-  p = Point { x, y }
-  prove has_rows_of(glyphs[id].drawing, definition)
-  prove glyphs[id].drawing.has_ink(p.x, p.y) == definition.has_ink(p.x, p.y)
-  prove are_parts_of(glyphs[id].parts, definition, definitions, order)
   prove every at, part in glyphs[id].parts {
     glyph_ink(glyphs, part.glyph, x - part.dx, y - part.dy) == drawn_ink(
       definitions,

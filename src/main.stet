@@ -180,7 +180,6 @@ fn list_missing(font_name: cli.File, strings: [cli.File]) -> Bool {
   usage = read_strings(strings)
   lacking = font.lacking(usage.characters())
   print_lacking(lacking, usage)
-  prove lacking.is_empty() or lacking.has(lacking[0])
   lacking.is_empty()
 }
 

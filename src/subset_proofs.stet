@@ -86,10 +86,7 @@ proof fn same_frame(full: Font, small: Font, text: [Char], count: Int) {
   decreases max(count, 0)
 
   same_pen(full, small, text, text.size)
-  if count > 0 {
-    same_pen(full, small, text, count - 1)
-    same_frame(full, small, text, count - 1)
-  }
+  if count > 0 { same_frame(full, small, text, count - 1) }
 }
 
 proof fn same_text(full: Font, small: Font, text: [Char]) {

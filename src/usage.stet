@@ -18,10 +18,6 @@ pub fn Usage.add(edit self, file: Str, lines: [Str]) {
   claim every c: Char { @has(c) == ((old self).has(c) or appears_in(lines, c)) }
 
   for index, line in lines {
-    invariant every c: Char {
-      @has(c) == ((old self).has(c) or any done in 0..index { lines[done].char_list().has(c) })
-    }
-
     spec before = self
     for character in line.chars {
       invariant every c: Char {
