@@ -73,23 +73,46 @@ A STRINGS file is UTF-8, with one string on each line. Every command exits with 
 
 ## What's proved, and what's tested
 
-Proved, for every font once it's in memory:
-- A subset has exactly the wanted characters that the full font has. Any text made of them is drawn
-  with the same pixels and the same width in both fonts. Making a subset can't panic.
-- Every glyph in a subset is a kept character's, or a part of one, however indirectly.
-- No font has a glyph that's assembled from itself, or a part that doesn't exist.
-- For text that a font can draw, the renderer lights exactly the pixels that src/meaning.stet
-  defines: each letter's drawing and parts, placed by the advances and the kerning.
-- Given a font and some characters, the list of lacking ones has just those that the font lacks.
+Proved of a subset:
+- It has just those characters of your STRINGS files and `--keep`s that the full font has.
+- Any text made of them is drawn with the same pixels, width and frame in both fonts. Making the
+  subset and drawing the text always finish without a panic, given enough memory and a line of at
+  most 2^40 characters.
+- Each of its glyphs is a kept character's, or a part of one, however indirectly. Each of its kerning
+  classes has a kept character in it, and changes the spacing of some pair.
+
+Proved of lacking characters:
+- `subset` warns of, and `missing` lists, each character of your strings that the font lacks, and no
+  other.
+
+Those proofs begin at the lines of each file and each `--keep`. They end at the font that's handed
+over to be saved, and the characters or pixels that are handed over to be printed.
+
+Proved of a source that `build` accepts, once its lines have been parsed:
+- The font has just the letters that the source defines. Each has the ink of its rows and of its
+  parts, in place, and the advance and kerning that it's given, as src/source_meaning.stet defines.
+- Cropping loses no pixel, moves none, and leaves no blank edge.
+- Nothing in it is assembled from itself, even a shape that no letter uses.
+
+Proved of any font:
+- No glyph is assembled from itself, or has a part that doesn't exist.
+- For text that it can draw, the renderer lights exactly the pixels that src/meaning.stet defines:
+  each letter's drawing and parts, placed by the advances and the kerning.
 - No file, however damaged, makes the font reader panic.
 
-Checked on every run: a font is only saved if its bytes read back as the same font.
+Checked on every run: a font is only saved if its bytes read back as the same font. It's proved that
+no command writes a file without that check.
 
 Only tested:
-- Compiling a source, which includes cropping and reporting loops. Generated fonts are taken from
-  source to subset, and compared with a plain model.
-- The file's layout, that a damaged file is refused, that unneeded kerning classes are dropped, and
-  that a subset's file is never larger than the full font's.
-- That drawing finishes without a panic, which the proofs about pixels assume.
-- Finding the characters in the strings, printing pixels in the terminal, and the command line.
-- That a crash or a failing disk leaves the old font or the new one.
+- Parsing a source, that a valid one is accepted, that compiling doesn't panic, and the message for
+  each mistake. Generated fonts are taken from source to subset and compared with a plain model, with
+  sizes, offsets, advances and kerning up to their limits.
+- The file's layout. A second reader, written from FORMAT.md in src/firmware.tests, draws from the
+  bytes of those fonts, and of ones with the most glyphs, parts and classes.
+- That a damaged file is refused, and that a subset's file is never larger than the full font's.
+- Splitting files and arguments into lines, and printing warnings, lists and pixels. These are tried
+  on generated input too.
+- The `render` command around the renderer: reading its text, its warning, and the box for a lacking
+  character.
+- Options, exit codes and writing the file, and that a crash or a failing disk leaves the old font or
+  the new one.
