@@ -7,7 +7,7 @@ import ./characters
 import ./compile { compile }
 import ./font { Font }
 import ./font_file
-import ./meaning { agrees_with, is_used }
+import ./meaning { agrees_with, has_no_idle_class, is_used }
 import ./render { Renderer }
 import ./subset { subset }
 import ./terminal_art
@@ -112,8 +112,9 @@ fn cut_down(font_name: cli.File, strings: [cli.File], extra: [cli.AnyText], out:
     }
   }
 
+  // It has nothing that they don't need.
   claim before save(small, _) {
-    every id in 0..small.glyphs.size { is_used(small, id) }
+    has_no_idle_class(small) and every id in 0..small.glyphs.size { is_used(small, id) }
   }
 
   // The warning has just the others.
