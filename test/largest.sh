@@ -59,3 +59,20 @@ code=0
 [ "$code" = 2 ]
 grep -q 'is assembled from itself' error
 [ ! -e loop.font ]
+
+# 65,000 large letters of twelve strokes each. Assembling them all takes over a minute, and a sample
+# needs only its own.
+awk 'BEGIN {
+  print "height 128\nshape stroke"
+  for (x = 0; x < 96; x++) row = row "#"
+  for (y = 0; y < 96; y++) print row
+  for (n = 0; n < 65000; n++) {
+    printf "letter U+%X\n", 65536 + n
+    for (part = 0; part < 12; part++) printf "use stroke %d %d\n", part, n % 32
+  }
+}' > strokes.txt
+
+"$PROGRAM" build strokes.txt -o strokes.font
+timeout 10 "$PROGRAM" render strokes.font --ascii "$(printf '\360\220\200\200')" > sample.out
+[ "$(grep -c '^#\{107\}$' sample.out)" = 96 ]
+[ "$(grep -c '^\.\{107\}$' sample.out)" = 32 ]
