@@ -148,6 +148,18 @@ fn render(font_name: cli.File, texts: [cli.AnyText], is_ascii: Bool) {
   }
 
   warn_of(font.lacking(lines.flatten()))
+  draw_lines(font, lines, is_ascii)
+}
+
+fn draw_lines(font: Font, lines: [List<Char>], is_ascii: Bool) {
+  // A renderer assembles every glyph that it's given, so it gets only those that the lines need.
+  claim before Renderer.new(given) {
+    (every id in 0..given.glyphs.size { is_used(given, id) }) and every c: Char {
+      given.characters.has(c) == (font.characters.has(c) and any line in lines { line.has(c) })
+    }
+  }
+
+  claim before Renderer.new(given) { agrees_with(given, font) }
 
   renderer = Renderer(font)
   io.with_stdout(add => {
