@@ -161,7 +161,7 @@ fn draw_lines(font: Font, lines: [List<Char>], is_ascii: Bool) {
 
   claim before Renderer.new(given) { agrees_with(given, font) }
 
-  renderer = Renderer(font)
+  renderer = Renderer(subset(font, Set.of(lines.flatten())))
   io.with_stdout(add => {
     for line in lines {
       image = renderer.draw(line).image
