@@ -1,4 +1,5 @@
 // These tests run the real main on a simulated machine.
+import crc
 import server/scenarios {
   CommandResult, check_all_or_nothing, check_concurrent, read_file, read_file_bytes, run_command,
   write_file,
@@ -75,6 +76,29 @@ test "a subset draws its strings as the full font does, and has no other letters
 
     expect run_command("render small lól") == run_command("render full lól")
     expect run_command("render small o-").stderr == "bitfont: warning: the font lacks - o\n"
+  })
+}
+
+test "subset reports the size of a font that another tool wrote" with scenarios {
+  // Its one range has an empty slot on each side of the letter, which `build` would leave out.
+  body: List<u8> = [
+    'B', 'F', 'N', 'T', 1, 1, 0, 0, 1, 0, 1, 0, 0, 0, 3, 0, 0, 0,  // header
+    'a', 0, 0, 0, 0, 0, 0, 0,                                      // the range a to c
+    0xff, 0xff, 0, 0, 0xff, 0xff,                                  // slots
+    0, 0, 0, 0, 1, 0, 0, 1, 1, 0, 0xff, 0xff,                      // glyph b
+    0x80,                                                          // its bitmap
+  ]
+
+  with_tool(() => {
+    write_file("other", concat([body, crc.crc32(0, body).le_bytes()]))
+    write_file("en", "b\n")
+    expect run_command("subset other en -o small") == CommandResult {
+      stderr: """
+        from  1 character, 1 glyph, 0 kerning pairs, 49 bytes
+        to    1 character, 1 glyph, 0 kerning pairs, 45 bytes
+
+        """,
+    }
   })
 }
 
