@@ -124,6 +124,13 @@ fn cut_down(font_name: cli.File, strings: [cli.File], extra: [cli.AnyText], out:
     }
   }
 
+  // Each size that's reported is that of a real file: the one that was written, or the font's.
+  claim before summary(font, size) {
+    (last save(font, _) returned written and size == written) or any io.read(path) returned bytes {
+      identical(path, font_name.path()) and size == bytes.size
+    }
+  }
+
   claim if succeeds { warn_of called and save returned _ }
 
   refuse_to_replace(font_name.path(), out)
