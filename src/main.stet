@@ -42,6 +42,9 @@ Subset is cli.Cli { out as "-o --out FONT", keep as "--keep TEXT" }
 // Ends the run with exit code 2.
 data Failure { message: Text }
 
+// `size` is the file's own, which may be more than this program would write for the same font.
+data Loaded { font: Font, size: Int }
+
 // Only `save` writes a file, so a command that's added later gets its check too.
 claim never uses files except [files.read, save]
 
@@ -107,8 +110,9 @@ fn cut_down(font_name: cli.File, strings: [cli.File], extra: [cli.AnyText], out:
 
   // What's saved has just those of their characters that the full font has, and draws them alike.
   claim before save(small, _) {
-    last load(font_name) returned full and agrees_with(small, full) and every c: Char {
-      small.characters.has(c) == (full.characters.has(c) and (is_in_files(c) or is_in_arguments(c)))
+    last load(font_name) returned full and agrees_with(small, full.font) and every c: Char {
+      small.characters.has(c)
+        == (full.font.characters.has(c) and (is_in_files(c) or is_in_arguments(c)))
     }
   }
 
@@ -120,7 +124,7 @@ fn cut_down(font_name: cli.File, strings: [cli.File], extra: [cli.AnyText], out:
   // The warning has just the others.
   claim before warn_of(lacking) {
     last load(font_name) returned full and every c: Char {
-      lacking.has(c) == (not full.characters.has(c) and (is_in_files(c) or is_in_arguments(c)))
+      lacking.has(c) == (not full.font.characters.has(c) and (is_in_files(c) or is_in_arguments(c)))
     }
   }
 
@@ -138,16 +142,16 @@ fn cut_down(font_name: cli.File, strings: [cli.File], extra: [cli.AnyText], out:
 
   full = load(font_name)
   wanted = wanted_characters(strings, extra)
-  warn_of(full.lacking(wanted))
+  warn_of(full.font.lacking(wanted))
 
-  small = subset(full, Set.of(wanted))
+  small = subset(full.font, Set.of(wanted))
   size = save(small, out)
-  io.print_error("from  {summary(full, font_file.encode(full).size)}")
+  io.print_error("from  {summary(full.font, full.size)}")
   io.print_error("to    {summary(small, size)}")
 }
 
 fn render(font_name: cli.File, texts: [cli.AnyText], is_ascii: Bool) {
-  font = load(font_name)
+  font = load(font_name).font
   lines = if texts.is_empty() {
     as_text(io.read_stdin()).lines().map(line => line.char_list())
   } else {
@@ -184,19 +188,19 @@ fn list_missing(font_name: cli.File, strings: [cli.File]) -> Bool {
   }
 
   claim if succeeds {
-    last load(font_name) returned font
-      and result == every c: Char { font.characters.has(c) or not is_in_files(c) }
+    last load(font_name) returned loaded
+      and result == every c: Char { loaded.font.characters.has(c) or not is_in_files(c) }
   }
 
   // The list has each character of those files that the font lacks, and no other.
   claim if succeeds { print_lacking returned _ }
   claim before print_lacking(lacking, _) {
-    last load(font_name) returned font and every c: Char {
-      lacking.has(c) == (is_in_files(c) and not font.characters.has(c))
+    last load(font_name) returned loaded and every c: Char {
+      lacking.has(c) == (is_in_files(c) and not loaded.font.characters.has(c))
     }
   }
 
-  font = load(font_name)
+  font = load(font_name).font
   usage = read_strings(strings)
   lacking = font.lacking(usage.characters())
   print_lacking(lacking, usage)
@@ -261,17 +265,24 @@ fn as_text(bytes: [u8]) -> Text {
   bytes.utf8() else fail Failure { message: "the text isn't UTF-8" }
 }
 
-fn load(file: cli.File) -> Font {
+fn load(file: cli.File) -> Loaded {
   claim if succeeds {
-    last io.read(file.path()) returned bytes and identical(result, font_file.decode(bytes))
+    last io.read(file.path()) returned bytes
+      and identical(result.font, font_file.decode(bytes))
+      and result.size == bytes.size
   }
 
   bytes = io.read(file.path())
-  font_file.decode(bytes) catch problem { fail Failure { message: "{file.text()}: {problem}" } }
+  font = font_file.decode(bytes) catch problem {
+    fail Failure { message: "{file.text()}: {problem}" }
+  }
+
+  Loaded { font, size: bytes.size }
 }
 
 // Returns the file's size.
 fn save(font: Font, out: Path) -> Int {
+  claim if succeeds { result == font_file.encode(font).size }
   claim never uses files except [io.save_or_print]
   claim before io.save_or_print { font_file.decode(font_file.encode(font)) == font }
 
