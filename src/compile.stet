@@ -22,6 +22,9 @@ pub fn compile(text: Str) -> Font fails Mistake {
   claim if succeeds { has_letters_of(result, source.parse(text).definitions) }
   claim if succeeds { has_kerning_of(result, source.parse(text)) }
   claim if succeeds { has_no_loop(source.parse(text).definitions) }
+  claim if succeeds {
+    every glyph in result.glyphs { glyph.drawing.is_cropped() }
+  }
 
   parsed = source.parse(text)
   definitions = parsed.definitions
@@ -40,6 +43,7 @@ pub fn compile(text: Str) -> Font fails Mistake {
     }
 
     invariant are_compiled(font.glyphs, definitions, order)
+    invariant every glyph in font.glyphs { glyph.drawing.is_cropped() }
     invariant are_assigned(font, definitions, order)
     invariant font.kerning == kerning and have_classes(font.glyphs, order, left, right)
 
