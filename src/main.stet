@@ -7,7 +7,7 @@ import ./characters
 import ./compile { compile }
 import ./font { Font }
 import ./font_file
-import ./meaning { agrees_with, has_no_idle_class, is_used }
+import ./meaning { agrees_with, has_no_idle_class, is_used, keeps_parts_of }
 import ./render { Renderer }
 import ./subset { subset }
 import ./terminal_art
@@ -114,6 +114,11 @@ fn cut_down(font_name: cli.File, strings: [cli.File], extra: [cli.AnyText], out:
       small.characters.has(c)
         == (full.font.characters.has(c) and (is_in_files(c) or is_in_arguments(c)))
     }
+  }
+
+  // They keep all of their parts.
+  claim before save(small, _) {
+    last load(font_name) returned full and keeps_parts_of(small, full.font)
   }
 
   // It has nothing that they don't need.

@@ -111,6 +111,30 @@ pub spec fn agrees_with(small: Font, full: Font) -> Bool {
     }
 }
 
+// Each character of `small` is assembled as it is in `full`, and not just drawn the same.
+pub spec fn keeps_parts_of(small: Font, full: Font) -> Bool {
+  every c, id in small.characters {
+    full.characters.get(c) is some(full_id)
+      and is_built_alike(full.glyphs, full_id, small.glyphs, id)
+  }
+}
+
+// The two glyphs have the same drawing, and parts in the same places that are built alike too.
+pub spec fn is_built_alike(glyphs: [Glyph], id: Int, others: [Glyph], other_id: Int) -> Bool {
+  decreases max(id, 0)
+
+  glyph = glyphs.get(id) else return false
+  other = others.get(other_id) else return false
+  glyph.drawing == other.drawing
+    and glyph.parts.size == other.parts.size
+    and every at, part in glyph.parts {
+      part.glyph < id
+        and part.dx == other.parts[at].dx
+        and part.dy == other.parts[at].dy
+        and is_built_alike(glyphs, part.glyph, others, other.parts[at].glyph)
+    }
+}
+
 // Whether a glyph is a character's, or a part of another. Since parts can't loop, if that's true of
 // every glyph then each one is drawn by some character.
 pub spec fn is_used(font: Font, id: Int) -> Bool {

@@ -4,8 +4,8 @@ part subset_proofs
 import ./bitmap { Point }
 import ./font { Class, Font, Glyph, GlyphId, Kerning, Part, max_classes }
 import ./meaning {
-  advance_of, agrees_with, can_draw, frame_of, glyph_ink, has_no_idle_class, is_used, kerning_of,
-  letter_area, letter_ink, pen_at, text_ink,
+  advance_of, agrees_with, can_draw, frame_of, glyph_ink, has_no_idle_class, is_built_alike,
+  is_used, keeps_parts_of, kerning_of, letter_area, letter_ink, pen_at, text_ink,
 }
 import ./render { Line, Renderer, max_text_size }
 
@@ -22,6 +22,7 @@ pub fn subset(full: Font, wanted: Set<Char>) -> Font {
   }
 
   claim agrees_with(result, full)
+  claim keeps_parts_of(result, full)
   claim every id in 0..result.glyphs.size { is_used(result, id) }
   claim has_no_idle_class(result)
   claim never panics
@@ -72,6 +73,12 @@ pub fn subset(full: Font, wanted: Set<Char>) -> Font {
     }
   } by {
     same_ink(full, small, new_ids, full.characters[c], p.x, p.y)
+  }
+
+  prove every c, id in small.characters {
+    is_built_alike(full.glyphs, full.characters[c], small.glyphs, id)
+  } by {
+    same_parts(full, small, new_ids, full.characters[c])
   }
 
   prove every left, _ in small.characters {

@@ -72,6 +72,19 @@ proof fn same_ink(full: Font, small: Font, new_ids: [GlyphId?], id: Int, x: Int,
   }
 }
 
+proof fn same_parts(full: Font, small: Font, new_ids: [GlyphId?], id: Int) {
+  require are_copies(full.glyphs, small.glyphs, new_ids), 0 <= id < new_ids.size
+  claim if new_ids[id] is some(n) { is_built_alike(full.glyphs, id, small.glyphs, n) }
+  decreases id
+
+  n = new_ids[id] else return
+  prove every at, part in full.glyphs[id].parts {
+    is_built_alike(full.glyphs, part.glyph, small.glyphs, small.glyphs[n].parts[at].glyph)
+  } by {
+    same_parts(full, small, new_ids, part.glyph)
+  }
+}
+
 proof fn same_pen(full: Font, small: Font, text: [Char], index: Int) {
   require agrees_with(small, full), can_draw(small, text)
   claim pen_at(small, text, index) == pen_at(full, text, index)
