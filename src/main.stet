@@ -77,6 +77,7 @@ fn build(source: cli.File, out: Path) {
     last io.read_text(source.path()) returned text and identical(font, compile(text))
   }
 
+  claim before save(_, target) { identical(target, out) and is_apart(source, out) }
   claim if succeeds { save returned _ }
 
   refuse_to_replace(source.path(), out)
@@ -87,6 +88,11 @@ fn build(source: cli.File, out: Path) {
 
   size = save(font, out)
   io.print_error(summary(font, size))
+}
+
+// Whether an input was found to be a different file from the output.
+spec fn is_apart(input: cli.File, out: Path) -> Bool {
+  io.is_same_file(input.path(), out) returned false
 }
 
 // Whether a character is on some line of a text file that has been read.
@@ -138,6 +144,13 @@ fn cut_down(font_name: cli.File, strings: [cli.File], extra: [cli.AnyText], out:
     (last save(font, _) returned written and size == written) or any io.read(path) returned bytes {
       identical(path, font_name.path()) and size == bytes.size
     }
+  }
+
+  // No input is replaced.
+  claim before save(_, target) {
+    identical(target, out)
+      and is_apart(font_name, out)
+      and every file in strings { is_apart(file, out) }
   }
 
   claim if succeeds { warn_of called and save returned _ }
@@ -289,6 +302,7 @@ fn load(file: cli.File) -> Loaded {
 fn save(font: Font, out: Path) -> Int {
   claim if succeeds { result == font_file.encode(font).size }
   claim never uses files except [io.save_or_print]
+  claim before io.save_or_print(target, _) { identical(target, some(out)) }
   claim before io.save_or_print { font_file.decode(font_file.encode(font)) == font }
 
   // The encoder isn't proved, so this makes sure that the file is the font that the proofs are
@@ -305,6 +319,8 @@ fn save(font: Font, out: Path) -> Int {
 }
 
 fn refuse_to_replace(input: Path, out: Path) {
+  claim if succeeds { io.is_same_file(input, out) returned false }
+
   if io.is_same_file(input, out) { fail Failure { message: "--out would replace an input" } }
 }
 
