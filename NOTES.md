@@ -6,6 +6,13 @@
 - SPEC.md doesn't say what happens when the product's strings have a character that the full font
   lacks. Today `subset` warns and still writes the font, and `missing` is the command that fails.
   Should `subset` fail too?
+- `--out` replaces any file that isn't an input. So if the output's name is forgotten, as in
+  `subset full.font -o strings/*.txt`, the first strings file is lost and the run succeeds. Should it
+  refuse to replace a file that isn't a font?
+- SPEC.md rejects only loops, so parts may nest to any depth. Firmware that follows FORMAT.md may not
+  cope: 30 shapes that each use the next one twice take a billion steps to draw, and a long chain
+  needs a deep stack. `render` draws both at once, so it gives no hint. Should `build` limit the depth,
+  or the number of parts in all?
 
 ## Rules that must always hold
 1. Every string of mine that the full font can draw looks the same in the subset, pixel for pixel,
@@ -30,6 +37,8 @@
 - A loop of parts is rejected even if no letter uses it.
 - A name can be defined once, and a pair of classes kerned once. More `left` or `right` lines for a
   class add to it.
+- Rows and `use`, `offset` and `advance` lines belong to the last `letter` or `shape` above them, even
+  after a blank, `left`, `right` or `kern` line. So a divider of `#`s is a row of pixels.
 - A drawing that ends to the left of its origin has an advance of 0, unless one is given.
 - `render` grows its picture to show ink that's outside the line, and doesn't wrap long lines.
 - `--out` may replace any file but one of the command's inputs.

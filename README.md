@@ -67,6 +67,7 @@ A STRINGS file is UTF-8, with one string on each line. Every command exits with 
 - With no `advance`, the pen moves to the right edge of the rows, or if there are none, as far as
   for the first part.
 - A letter can be in one left class and one right class. It doesn't take its parts' classes.
+  Characters that share a glyph share its classes, so naming one of them puts them all in.
 - The file's fields limit a font to 65,535 glyphs, 255 classes a side, and a height of 128. A glyph
   can have 255 parts, an advance of 255, and ink up to 127 pixels from its origin. Offsets and kerning
   go from -127 to 127. A source that goes past a limit is refused.
@@ -78,6 +79,7 @@ Proved of a subset:
 - Any text made of them is drawn with the same pixels, width and frame in both fonts. Making the
   subset and drawing the text always finish without a panic, given enough memory and a line of at
   most 2^40 characters.
+- Each kept letter has all of its parts, however deep, in the same places.
 - Each of its glyphs is a kept character's, or a part of one, however indirectly. Each of its kerning
   classes has a kept character in it, and changes the spacing of some pair.
 
@@ -101,7 +103,8 @@ Proved of any font:
 - No file, however damaged, makes the font reader panic.
 
 Checked on every run: a font is only saved if its bytes read back as the same font. It's proved that
-no command writes a file without that check.
+no command writes a file without that check, and that `build` and `subset` write only to `--out`,
+after checking that it's none of their inputs.
 
 Only tested:
 - Parsing a source, that a valid one is accepted, that compiling doesn't panic, and the message for
