@@ -11,7 +11,7 @@
   refuse to replace a file that isn't a font?
 - SPEC.md rejects only loops, so parts may nest to any depth. Firmware that follows FORMAT.md may not
   cope: 30 shapes that each use the next one twice take a billion steps to draw, and a long chain
-  needs a deep stack. `render` draws both at once, so it gives no hint. Should `build` limit the depth,
+  needs a deep stack. `render` draws both quickly, so it gives no hint. Should `build` limit the depth,
   or the number of parts in all?
 
 ## Rules that must always hold
