@@ -156,6 +156,21 @@ test "files that can't be used" with scenarios {
   })
 }
 
+fn not_a_font(name: Str) -> CommandResult {
+  failure("{name}: --out would replace a file that isn't a font")
+}
+
+test "a forgotten name for the output doesn't cost a translation or a source" with scenarios {
+  with_tool(() => {
+    write_file("de", "ló\n")
+    write_file("en", "lo\n")
+    expect run_command("subset full -o de en") == not_a_font("de")
+    expect run_command("build full.txt -o de") == not_a_font("de")
+    expect run_command("subset full en -o full.txt") == not_a_font("full.txt")
+    expect read_file("de") == "ló\n" and read_file("full.txt") == source
+  })
+}
+
 test "whatever fails, the font that's written is the old one or the new one" with scenarios {
   with_tool(() => {
     write_file("new.txt", "height 1\nletter o\n#")
