@@ -298,12 +298,27 @@ fn load(file: cli.File) -> Loaded {
   Loaded { font, size: bytes.size }
 }
 
+// `io.save_or_print` writes to these as streams, even if the shell has sent them to a file.
+fn is_output_stream(out: Path) -> Bool {
+  out.display() is "/dev/stdout" | "/dev/fd/1" | "/proc/self/fd/1" | "/dev/stderr" | "/dev/fd/2"
+    | "/proc/self/fd/2"
+}
+
+// Whether it's been found that there's no regular file, or only one that's empty or a font.
+spec fn has_nothing_to_lose(out: Path) -> Bool {
+  (last io.stat(out) returned found and found?.kind != :file)
+    or (last io.open(out) returned _
+      and (last io.File.size returned 0
+        or (last io.File.read_exact(_, 0, 4) returned some(start) and start == "BFNT".bytes)))
+}
+
 // Returns the file's size.
 fn save(font: Font, out: Path) -> Int {
   claim if succeeds { result == font_file.encode(font).size }
   claim never uses files except [io.save_or_print]
   claim before io.save_or_print(target, _) { identical(target, some(out)) }
   claim before io.save_or_print { font_file.decode(font_file.encode(font)) == font }
+  claim before io.save_or_print { is_output_stream(out) or has_nothing_to_lose(out) }
 
   // The encoder isn't proved, so this makes sure that the file is the font that the proofs are
   // about.
