@@ -6,9 +6,6 @@
 - SPEC.md doesn't say what happens when the product's strings have a character that the full font
   lacks. Today `subset` warns and still writes the font, and `missing` is the command that fails.
   Should `subset` fail too?
-- `--out` replaces any file that isn't an input. So if the output's name is forgotten, as in
-  `subset full.font -o strings/*.txt`, the first strings file is lost and the run succeeds. Should it
-  refuse to replace a file that isn't a font?
 - SPEC.md rejects only loops, so parts may nest to any depth. Firmware that follows FORMAT.md may not
   cope: 30 shapes that each use the next one twice take a billion steps to draw, and a long chain
   needs a deep stack. `render` draws both quickly, so it gives no hint. Should `build` limit the depth,
@@ -23,6 +20,7 @@
 5. What I drew is what the font draws: cropping, renumbering and saving never move a pixel.
 6. I'm told of every character that the font lacks, and of none that it has.
 7. A run that fails never damages a file, and a damaged font is refused rather than drawn wrongly.
+8. No run replaces a file of mine that holds anything but a font, and none replaces its own input.
 
 ## Other rules
 - Text is matched by code point and never normalized, as on a small device. An e followed by U+0301
@@ -41,5 +39,8 @@
   after a blank, `left`, `right` or `kern` line. So a divider of `#`s is a row of pixels.
 - A drawing that ends to the left of its origin has an advance of 0, unless one is given.
 - `render` grows its picture to show ink that's outside the line, and doesn't wrap long lines.
-- `--out` may replace any file but one of the command's inputs.
+- `--out` is refused if it's a file that can't be read, even an empty one. It's looked at just before
+  it's written, so a mistake in an input is reported first.
+- /dev/stdout and /dev/stderr, also as /dev/fd/N or /proc/self/fd/N, are streams even if the shell has
+  sent them to a file. Any other link to that file is judged by what the file holds.
 - Sizes and warnings go to standard error. Only the first mistake in a source is reported.

@@ -29,6 +29,11 @@ U+00DF	ß	example/de.txt:2
 
 A STRINGS file is UTF-8, with one string on each line. Every command exits with 2 on an error.
 
+`-o` replaces a file only if it's empty or begins with `BFNT`, as every font does, even a damaged one.
+It refuses any other file, one that it can't read, and any of the command's inputs, whether they're
+named directly or through a link. Pipes, terminals, /dev/null and /dev/stdout are written without
+being read.
+
 ## Drawing a font
 
     height 7            // The line's height in pixels.
@@ -104,7 +109,10 @@ Proved of any font:
 
 Checked on every run: a font is only saved if its bytes read back as the same font. It's proved that
 no command writes a file without that check, and that `build` and `subset` write only to `--out`,
-after checking that it's none of their inputs.
+after checking that it's none of their inputs. It's also proved that a regular file at `--out` is only
+written after it's been found to be empty or to begin with `BFNT`, unless it's named as standard
+output or standard error. That check doesn't lock the file, so it misses what another program writes
+there during the save itself.
 
 Only tested:
 - Parsing a source, that a valid one is accepted, that compiling doesn't panic, and the message for
@@ -117,5 +125,5 @@ Only tested:
   on generated input too.
 - The `render` command around the renderer: reading its text, its warning, and the box for a lacking
   character.
-- Options, exit codes and writing the file, and that a crash or a failing disk leaves the old font or
+- Options, exit codes and writing the file, be it a link, a pipe or a stream, and that a crash or a failing disk leaves the old font or
   the new one.

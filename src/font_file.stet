@@ -4,7 +4,7 @@ import cursor { Cursor }
 import ./bitmap { Area, Bitmap }
 import ./font { Class, Font, Glyph, GlyphId, Kerning, LineHeight, Part, Refusal }
 
-const magic = "BFNT"
+pub const magic = "BFNT"
 const version = 1
 
 const range_size = 8

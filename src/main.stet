@@ -315,7 +315,7 @@ spec fn has_nothing_to_lose(out: Path) -> Bool {
 // Returns the file's size.
 fn save(font: Font, out: Path) -> Int {
   claim if succeeds { result == font_file.encode(font).size }
-  claim never uses files except [io.save_or_print]
+  claim never uses files except [files.read, io.save_or_print]
   claim before io.save_or_print(target, _) { identical(target, some(out)) }
   claim before io.save_or_print { font_file.decode(font_file.encode(font)) == font }
   claim before io.save_or_print { is_output_stream(out) or has_nothing_to_lose(out) }
@@ -329,8 +329,37 @@ fn save(font: Font, out: Path) -> Int {
 
   if read_back != font { panic("the font was written wrongly") }
 
+  // This comes last, since the file may have changed while the inputs were being read.
+  can_replace = is_replaceable(out) catch e {
+    fail Failure { message: "{e.unquoted()}, so --out might replace a file that isn't a font" }
+  }
+
+  if not can_replace {
+    fail Failure { message: "{out}: --out would replace a file that isn't a font" }
+  }
+
   io.save_or_print(out, add => add(bytes))
   bytes.size
+}
+
+// A font counts even if it's damaged, or of another version.
+fn is_replaceable(out: Path) -> Bool {
+  claim if succeeds {
+    result == (is_output_stream(out) or has_nothing_to_lose(out))
+  }
+
+  // Reading a pipe or a terminal could wait forever, or take someone else's data.
+  claim before io.open(path) {
+    identical(path, out)
+      and not is_output_stream(out)
+      and last io.stat(out) returned found
+      and found?.kind == :file
+  }
+
+  if is_output_stream(out) or io.stat(out)?.kind != :file { return true }
+  file = io.open(out)
+  if file.size() == 0 { return true }
+  file.read_exact(0, font_file.magic.size) is some(start) and start == font_file.magic.bytes
 }
 
 fn refuse_to_replace(input: Path, out: Path) {

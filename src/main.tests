@@ -1,6 +1,7 @@
 // These tests run the real main on a simulated machine.
 import crc
 import file_details
+import io
 import server/scenarios {
   CommandResult, check_all_or_nothing, check_concurrent, read_file, read_file_bytes, run_command,
   write_file,
@@ -189,13 +190,13 @@ test "only an empty file or a font is replaced, by whatever name" (
     file_details.make_hard_link("old", "hard")
     expect run_command("{command} -o new").exit_code == 0
 
-    out = each("old", "soft", "hard")
+    out: Path = each("old", "soft", "hard")
     outcome = run_command("{command} -o {out}")
     if before.is_empty() or before.starts_with("BFNT") {
-      expect outcome.exit_code == 0 and read_file_bytes(out) == read_file_bytes("new")
+      expect outcome.exit_code == 0 and io.read(out) == io.read("new")
     } else {
-      expect outcome.exit_code == 2 and outcome.stderr.ends_with(not_a_font(out).stderr)
-      expect read_file_bytes(out) == before and read_file_bytes("old") == before
+      expect outcome.exit_code == 2 and outcome.stderr.ends_with(not_a_font("{out}").stderr)
+      expect io.read(out) == before and io.read("old") == before
     }
   })
 }
