@@ -146,6 +146,18 @@ test "a mistake in the source is named, and leaves the old font alone" with scen
   })
 }
 
+test "a lone CR ends a comment, and a line" with scenarios {
+  with_tool(() => {
+    write_file("cr.txt", "height 2\nletter a\n#. // top\r##\n")
+    expect run_command("build cr.txt -o cr").exit_code == 0
+    expect run_command("render cr --ascii a") == CommandResult { stdout: "#.\n##\n" }
+
+    write_file("bad.txt", "height 1\rletter a\r\n#\rnonsense\n")
+    expect run_command("build bad.txt -o bad")
+      == failure("bad.txt:4: `nonsense` isn't a keyword or a row of pixels")
+  })
+}
+
 test "files that can't be used" with scenarios {
   with_tool(() => {
     expect run_command("build absent -o full") == failure("absent: no such file or folder")
