@@ -36,6 +36,37 @@ test "a file from Windows reads the same" {
   expect parse("\u{feff}height 3\r\nletter a\r\n\t#\r\n") == parse("height 3\nletter a\n#")
 }
 
+table Ending | text: Str {
+  lf         | "\n"
+  crlf       | "\r\n"
+  cr         | "\r"
+}
+
+table Content | text: Str {
+  blank       | ""
+  spaces      | " \t"
+  comment     | "// letter c"
+  row         | "#."
+  noted_row   | ".# // note"
+  letter      | "letter b"
+  part        | "use a 1 0"
+  mistake     | "nonsense"
+}
+
+// A Source has the number of each definition's line, so this compares those too.
+test "any mix of line endings reads as LF does" (lines: List<(Ending, Content)>) {
+  var plain = "height 2\nletter a", mixed = "{each("", "\u{feff}")}{plain}"
+  for (ending, content) in lines {
+    // A CR and then an LF would be one ending, and not two with a blank line between them.
+    mixed.add(if mixed.ends_with("\r") and ending == :lf { "\r\n" } else { ending.text })
+    mixed.add(content.text)
+    plain.add("\n{content.text}")
+  }
+
+  expect complaint(mixed) == complaint(plain)
+  if complaint(plain) == "accepted" { expect parse(mixed) == parse(plain) }
+}
+
 fn complaint(text: Str) -> Text {
   _ = parse(text) catch mistake { return "{mistake.line}: {mistake.message}" }
   "accepted"
