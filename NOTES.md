@@ -21,12 +21,14 @@
 6. I'm told of every character that the font lacks, and of none that it has.
 7. A run that fails never damages a file, and a damaged font is refused rather than drawn wrongly.
 8. No run replaces a file of mine that holds anything but a font, and none replaces its own input.
+9. A source gives the same font, byte for byte, whether its lines end in LF, CR LF or CR, in any mix.
 
 ## Other rules
 - Text is matched by code point and never normalized, as on a small device. An e followed by U+0301
   needs both of those characters, even if the font has é.
 - A line's LF or CR LF, and a byte-order mark at the start of a file, aren't characters of a string.
-  Everything else is, including tabs and spaces at the ends. There are no escapes or comments.
+  Everything else is, including a lone CR, and tabs and spaces at the ends. There are no escapes or
+  comments.
 - A `--keep` or a TEXT argument is split into lines too, but it isn't a file, so a U+FEFF at its start
   is a character.
 - A subset keeps the kerning between all of its characters, even for pairs that no string has.

@@ -67,6 +67,7 @@ being read.
     right round o       // and one for the second.
     kern overhang round -1
 
+- A line ends with LF, CR LF or a lone CR, in any mix.
 - Rows begin at the top of the line, and blank edges are cropped away. A glyph may have both rows and
   parts. Its `offset` moves only the rows.
 - With no `advance`, the pen moves to the right edge of the rows, or if there are none, as far as
@@ -117,7 +118,7 @@ there during the save itself.
 Only tested:
 - Parsing a source, that a valid one is accepted, that compiling doesn't panic, and the message for
   each mistake. Generated fonts are taken from source to subset and compared with a plain model, with
-  sizes, offsets, advances and kerning up to their limits.
+  sizes, offsets, advances and kerning up to their limits. Line endings are tried in generated mixes.
 - The file's layout. A second reader, written from FORMAT.md in src/firmware.tests, draws from the
   bytes of those fonts, and of ones with the most glyphs, parts and classes.
 - That a damaged file is refused, and that a subset's file is never larger than the full font's.

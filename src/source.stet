@@ -48,8 +48,10 @@ pub data Source {
 }
 
 pub fn parse(text: Str) -> Source fails Mistake {
+  // `lines` doesn't split at a lone CR.
+  with_plain_endings = text.replace("\r\n", "\n").replace("\r", "\n")
   var parser = Parser {}
-  for index, line in text.lines() {
+  for index, line in with_plain_endings.lines() {
     words = line.words().list()
     comment = words.find_where(word => word.starts_with("//")) else words.size
     if comment == 0 { continue }
