@@ -54,6 +54,33 @@ test "render draws its arguments, or else standard input" with scenarios {
   })
 }
 
+fn unknown_option(name: Str) -> CommandResult {
+  failure("unknown option {name} (to draw it as text, put -- before it)")
+}
+
+test "render refuses a mistyped option, but draws other text with dashes" with scenarios {
+  with_tool(() => {
+    expect run_command("render full --acsii lo") == unknown_option("--acsii")
+    expect run_command("render full --ascii -l --- -- --l") == CommandResult {
+      stdout: """
+        ...#..
+        ##.#..
+        ...#..
+        .........
+        ##.##.##.
+        .........
+        ......#..
+        ##.##.#..
+        ......#..
+
+        """,
+    }
+
+    text = each("-5", "-a", "--:--", "--5", "--é")
+    expect run_command("render full {text}") == run_command("render full", input: text)
+  })
+}
+
 test "render draws a box for a character that the font lacks, and says so" with scenarios {
   with_tool(() => {
     expect run_command("render full", input: "x\u{1b}") == CommandResult {
