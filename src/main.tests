@@ -81,6 +81,58 @@ test "render refuses a mistyped option, but draws other text with dashes" with s
   })
 }
 
+table Stem   | text: Str | has_letter_first: Bool {
+  empty      | ""        | false
+  option     | "ascii"   | true
+  longer     | "asciii"  | true
+  capital    | "Z"       | true
+  with_value | "out=l"   | true
+  phrase     | "a lo"    | true
+  digit      | "5"       | false
+  clock      | ":--"     | false
+  accented   | "ó"       | false
+  spaced     | " l"      | false
+  underscore | "_l"      | false
+}
+
+type Dashes = Int where 0 <= it <= 3
+type Arguments = List<(Dashes, Stem)> where it.size <= 4
+
+test "each argument of render is an option, is drawn or is refused" (
+  first: Arguments,
+  second: Arguments,
+) with scenarios {
+  separator: Arguments = [(2, :empty)]
+  arguments = if each(false, true) { first + separator + second } else { first + second }
+  var typed = "", options = "", lines = "", unknown = List<Text>(), is_all_text = false
+  for (dashes, stem) in arguments {
+    argument = "-".repeat(dashes) + stem.text
+    typed.add(" '{argument}'")
+    if is_all_text {
+      lines.add("{argument}\n")
+    } else if argument == "--" {
+      is_all_text = true
+    } else if argument == "--ascii" {
+      options = argument
+    } else if dashes == 2 and stem.has_letter_first {
+      unknown.push(argument)
+    } else {
+      lines.add("{argument}\n")
+    }
+  }
+
+  with_tool(() => {
+    outcome = run_command("render full{typed}", input: "lo")
+    if unknown.first() is some(name) {
+      expect outcome == unknown_option(name)
+    } else {
+      // Standard input is all text, and is drawn only if there's no TEXT.
+      input = if lines.is_empty() { "lo" } else { lines }
+      expect outcome == run_command("render full {options}", input: input)
+    }
+  })
+}
+
 test "render draws a box for a character that the font lacks, and says so" with scenarios {
   with_tool(() => {
     expect run_command("render full", input: "x\u{1b}") == CommandResult {
