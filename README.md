@@ -27,6 +27,9 @@ U+00DF	ß	example/de.txt:2
 | `render FONT [TEXT...]` | Draws each TEXT, or each line of standard input. `--ascii` draws pixels as `#` and `.`. A character that the font lacks is drawn as a box, with a warning. |
 | `missing FONT STRINGS...` | Lists each character that the font lacks, and where it's first used. It exits with 1 if there are any. |
 
+A TEXT may begin with dashes, as `-5` and `--:--` do. But `render` takes two dashes and an ASCII letter
+for an option, and refuses one that it doesn't have. After `--`, every argument is text.
+
 A STRINGS file is UTF-8, with one string on each line. Every command exits with 2 on an error.
 
 `-o` replaces a file only if it's empty or begins with `BFNT`, as every font does, even a damaged one.
@@ -124,7 +127,7 @@ Only tested:
 - That a damaged file is refused, and that a subset's file is never larger than the full font's.
 - Splitting files and arguments into lines, and printing warnings, lists and pixels. These are tried
   on generated input too.
-- The `render` command around the renderer: reading its text, its warning, and the box for a lacking
-  character.
+- The `render` command around the renderer: telling its text from its options, reading it, its
+  warning, and the box for a lacking character.
 - Options, exit codes and writing the file, be it a link, a pipe or a stream, and that a crash or a failing disk leaves the old font or
   the new one.

@@ -15,12 +15,15 @@ import ./usage { Usage, appears_in }
 
 // Builds binary bitmap fonts, and cuts them down to the characters that a product needs.
 type Command =
-  | build(source: cli.File, Build)  // compile letters drawn as text
-  | subset(font: cli.File, strings: Files, Subset)  // keep only what the strings need
-  | render(font: cli.File, text: List<cli.AnyText>, Render)  // draw each TEXT, or standard input
-  | missing(font: cli.File, strings: Files)  // list the characters that the font lacks
+  | build(source: cli.File, Build)                    // compile letters drawn as text
+  | subset(font: cli.File, strings: Files, Subset)    // keep only what the strings need
+  | render(font: cli.File, text: List<Word>, Render)  // draw each TEXT, or standard input
+  | missing(font: cli.File, strings: Files)           // list the characters that the font lacks
 
 type Files = List<cli.File> where it.size > 0
+
+// An argument of `render` that's neither its font nor one of its options.
+type Word = text(cli.AnyText) | end_of_options
 
 data Build {
   out: cli.File,  // the font to write
@@ -36,6 +39,7 @@ data Render {
 }
 
 Command is cli.Cli
+Word is cli.Cli { text as "TEXT", end_of_options as "--" }
 Build is cli.Cli { out as "-o --out FONT" }
 Subset is cli.Cli { out as "-o --out FONT", keep as "--keep TEXT" }
 
@@ -64,7 +68,7 @@ fn run(command: Command) -> u8 {
   match command {
     :build(source, options) => build(source, options.out.path())
     :subset(font, strings, options) => cut_down(font, strings, options.keep, options.out.path())
-    :render(font, texts, options) => render(font, texts, options.ascii)
+    :render(font, words, options) => render(font, texts_among(words), options.ascii)
     :missing(font, strings) => if not list_missing(font, strings) { return 1 }
   }
 
@@ -167,6 +171,25 @@ fn cut_down(font_name: cli.File, strings: [cli.File], extra: [cli.AnyText], out:
   io.print_error("from  {summary(full.font, full.size)}")
   io.print_error("to    {summary(small, size)}")
 }
+
+// An AnyText may begin with dashes, so `cli` leaves it to this to refuse a mistyped option.
+fn texts_among(words: [Word]) -> List<cli.AnyText> {
+  var texts = List<cli.AnyText>(), have_options_ended = false
+  for word in words {
+    match word {
+      :end_of_options => have_options_ended = true
+      :text(argument) if have_options_ended or not is_like_option(argument.text()) =>
+        texts.push(argument)
+      :text(argument) => fail Failure {
+        message: "unknown option {argument.text()} (to draw it as text, put -- before it)",
+      }
+    }
+  }
+
+  texts
+}
+
+fn is_like_option(argument: Str) -> Bool { argument.bytes is ['-', '-', 'a'..='z' | 'A'..='Z', ..] }
 
 fn render(font_name: cli.File, texts: [cli.AnyText], is_ascii: Bool) {
   font = load(font_name).font

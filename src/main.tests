@@ -105,6 +105,7 @@ test "each argument of render is an option, is drawn or is refused" (
   separator: Arguments = [(2, :empty)]
   arguments = if each(false, true) { first + separator + second } else { first + second }
   var typed = "", options = "", lines = "", unknown = List<Text>(), is_all_text = false
+  var lacks_a_dash = false
   for (dashes, stem) in arguments {
     argument = "-".repeat(dashes) + stem.text
     typed.add(" '{argument}'")
@@ -114,6 +115,8 @@ test "each argument of render is an option, is drawn or is refused" (
       is_all_text = true
     } else if argument == "--ascii" {
       options = argument
+    } else if argument == "-ascii" {
+      lacks_a_dash = true
     } else if dashes == 2 and stem.has_letter_first {
       unknown.push(argument)
     } else {
@@ -123,7 +126,11 @@ test "each argument of render is an option, is drawn or is refused" (
 
   with_tool(() => {
     outcome = run_command("render full{typed}", input: "lo")
-    if unknown.first() is some(name) {
+    if lacks_a_dash {
+      expect outcome == failure(
+        "--ascii needs two dashes (or write each letter as a separate option) (see --help)"
+      )
+    } else if unknown.first() is some(name) {
       expect outcome == unknown_option(name)
     } else {
       // Standard input is all text, and is drawn only if there's no TEXT.
