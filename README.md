@@ -124,6 +124,9 @@ Only tested:
   sizes, offsets, advances and kerning up to their limits. Line endings are tried in generated mixes.
 - The file's layout. A second reader, written from FORMAT.md in src/firmware.tests, draws from the
   bytes of those fonts, and of ones with the most glyphs, parts and classes.
+- That the built program draws a full font and its subset alike. `render` draws from a subset of its
+  own, so both are compared with pixels that test/draw.awk works out from the source, for the example
+  and for a font with the most glyphs and classes.
 - That a damaged file is refused, and that a subset's file is never larger than the full font's.
 - Splitting files and arguments into lines, and printing warnings, lists and pixels. These are tried
   on generated input too.

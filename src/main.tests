@@ -162,8 +162,33 @@ test "a subset draws its strings as the full font does, and has no other letters
         """,
     }
 
-    expect run_command("render small lól") == run_command("render full lól")
+    // `render` draws from a subset of its own, so these pixels are worked out from the source.
+    for font in ["full", "small"] {
+      expect run_command("render {font} --ascii lól")
+        == CommandResult { stdout: "#...#.#..\n#..##.#..\n#..##.#..\n" }
+    }
+
     expect run_command("render small o-").stderr == "bitfont: warning: the font lacks - o\n"
+  })
+}
+
+test "a subset keeps the kerning of the last of 129 left classes" with scenarios {
+  var many = "height 2\nletter a\n#. // top\r##\nletter -\r\n..\r\n#.\r\nright round a\n"
+  for n in 0..=128 {
+    code = "U+{(0x100 + n).hex(4)}"
+    many.add("letter {code}\n##.\nleft c{n} {code}\nkern c{n} round -1\n")
+  }
+
+  with_tool(() => {
+    write_file("many.txt", many)
+    write_file("many", "")
+    write_file("en", "ƀa\n")
+    write_file("small", "BFNT, but cut short")
+    expect run_command("build many.txt -o many").exit_code == 0
+    expect run_command("subset many en -o small").exit_code == 0
+    for font in ["many", "small"] {
+      expect run_command("render {font} --ascii ƀa") == CommandResult { stdout: "###.\n..##\n" }
+    }
   })
 }
 

@@ -9,9 +9,13 @@ example=$(dirname "$0")/../example
 
 { cat "$example/en.txt" "$example/fr.txt"; echo 'Tea: 97°C'; } > strings
 "$PROGRAM" missing kettle.font strings
+
+# `render` draws from a subset of its own, so both fonts are compared with pixels from the source.
+LC_ALL=C awk -f "$(dirname "$0")/draw.awk" "$example/panel.txt" strings > source.out
 "$PROGRAM" render panel.font --ascii < strings > full.out
 "$PROGRAM" render kettle.font --ascii < strings > subset.out
-cmp full.out subset.out
+cmp source.out full.out
+cmp source.out subset.out
 
 # The é is assembled from two parts, and is kerned to tuck under the T.
 cat > expected <<'END'

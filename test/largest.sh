@@ -33,9 +33,13 @@ awk 'BEGIN {
 grep -q '^65,535 characters, 65,535 glyphs' summary
 "$PROGRAM" subset wide.font strings -o narrow.font
 "$PROGRAM" missing narrow.font strings
+
+# `render` draws from a subset of its own, so both fonts are compared with pixels from the source.
+awk -f "$(dirname "$0")/draw.awk" wide.txt strings > source.out
 "$PROGRAM" render wide.font --ascii < strings > full.out
 "$PROGRAM" render narrow.font --ascii < strings > subset.out
-cmp full.out subset.out
+cmp source.out full.out
+cmp source.out subset.out
 
 # One letter whose only ink is 65,534 parts down. Each shape uses the next one twice.
 chain() {
