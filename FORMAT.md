@@ -34,3 +34,18 @@ uses it, so following parts can't loop.
 To draw a character, light its glyph's bitmap, and draw each part in the same way at its offset.
 Then move the pen by the advance. If this glyph has a left class and the next has a right class,
 move it by their kerning too. A part's own advance and classes are ignored.
+
+**Parts may nest to any depth.** Neither the format nor `build` sets a limit, and a subset keeps each
+letter's parts as deep as they were. Firmware has to allow for that in two ways:
+
+- **Stack.** Drawing by recursion takes a frame for each level, and one chain of parts can run through
+  all 65,535 glyphs. Size the stack for the fonts that you ship, or keep a stack of your own and refuse
+  a font that would overflow it.
+- **Time.** A part is drawn once for each path that leads to it, so the work can grow exponentially
+  with the depth. 30 shapes that each use the next one twice take about a billion steps, in a file of
+  under 1 KB. `render` gives no hint of that, because it assembles each glyph once and keeps the
+  result. Firmware with memory to spare can do the same.
+
+Since parts come before their users, one pass over the glyphs, in order, gives both costs before
+anything is drawn. A glyph's depth is 1 more than its deepest part's, and its steps are 1 more than
+the sum of its parts'. That sum can overflow any integer, so stop counting at your own limit.

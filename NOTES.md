@@ -1,16 +1,5 @@
 # Notes
 
-## Open questions
-- SPEC.md names no file format, so the source and the binary are both this program's own. Should it
-  also read or write an existing one, such as BDF?
-- SPEC.md doesn't say what happens when the product's strings have a character that the full font
-  lacks. Today `subset` warns and still writes the font, and `missing` is the command that fails.
-  Should `subset` fail too?
-- SPEC.md rejects only loops, so parts may nest to any depth. Firmware that follows FORMAT.md may not
-  cope: 30 shapes that each use the next one twice take a billion steps to draw, and a long chain
-  needs a deep stack. `render` draws both quickly, so it gives no hint. Should `build` limit the depth,
-  or the number of parts in all?
-
 ## Rules that must always hold
 1. Every string of mine that the full font can draw looks the same in the subset, pixel for pixel,
    spacing included.

@@ -23,7 +23,7 @@ U+00DF	ß	example/de.txt:2
 | Command | What it does |
 |-|-|
 | `build SOURCE -o FONT` | Compiles letters drawn as text into a font file, which [FORMAT.md](FORMAT.md) describes. |
-| `subset FONT STRINGS... -o FONT` | Keeps the characters in the STRINGS files and in each `--keep TEXT`. It warns of any that the font lacks. |
+| `subset FONT STRINGS... -o FONT` | Keeps the characters in the STRINGS files and in each `--keep TEXT`. It warns of any that the font lacks, but still writes the font and exits with 0. |
 | `render FONT [TEXT...]` | Draws each TEXT, or each line of standard input. `--ascii` draws pixels as `#` and `.`. A character that the font lacks is drawn as a box, with a warning. |
 | `missing FONT STRINGS...` | Lists each character that the font lacks, and where it's first used. It exits with 1 if there are any. |
 
@@ -80,6 +80,7 @@ being read.
 - The file's fields limit a font to 65,535 glyphs, 255 classes a side, and a height of 128. A glyph
   can have 255 parts, an advance of 255, and ink up to 127 pixels from its origin. Offsets and kerning
   go from -127 to 127. A source that goes past a limit is refused.
+- Parts may nest to any depth. [FORMAT.md](FORMAT.md) says what that costs a device.
 
 ## What's proved, and what's tested
 
