@@ -116,8 +116,8 @@ Checked on every run: a font is only saved if its bytes read back as the same fo
 no command writes a file without that check, and that `build` and `subset` write only to `--out`,
 after checking that it's none of their inputs. It's also proved that a regular file at `--out` is only
 written after it's been found to be empty or to begin with `BFNT`, unless it's named as standard
-output or standard error. That check doesn't lock the file, so it misses what another program writes
-there during the save itself.
+output or standard error. Recognizing those names is only tested. The check doesn't lock the file, so
+it misses what another program writes there during the save itself.
 
 Only tested:
 - Parsing a source, that a valid one is accepted, that compiling doesn't panic, and the message for
@@ -133,5 +133,5 @@ Only tested:
   on generated input too.
 - The `render` command around the renderer: telling its text from its options, reading it, its
   warning, and the box for a lacking character.
-- Options, exit codes and writing the file, be it a link, a pipe or a stream, and that a crash or a failing disk leaves the old font or
-  the new one.
+- Options, exit codes and writing the file, be it a link, a pipe or a stream, and that a crash or a
+  failing disk leaves the old font or the new one.
