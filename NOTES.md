@@ -1,5 +1,11 @@
 # Notes
 
+## Open questions
+- Should a negative advance be refused even in a glyph that's replaced or skipped? For now it isn't:
+  it counts as one of the limits, so you can mend such a letter without touching the BDF.
+- Should a glyph that's skipped or replaced still have to be well formed? For now it does, since bad
+  rows or a missing line suggest that the whole file is damaged.
+
 ## Rules that must always hold
 1. Every string of mine that the full font can draw looks the same in the subset, pixel for pixel,
    spacing included.
@@ -11,6 +17,10 @@
 7. A run that fails never damages a file, and a damaged font is refused rather than drawn wrongly.
 8. No run replaces a file of mine that holds anything but a font, and none replaces its own input.
 9. A source gives the same font, byte for byte, whether its lines end in LF, CR LF or CR, in any mix.
+10. Every imported letter has exactly the pixels and advance that its BDF gives, on the baseline, in
+    the full font and in every subset that keeps it.
+11. A BDF that's cut off before the end of its ENDFONT is never built.
+12. A source with no `import` gives the same font, byte for byte, as before there were imports.
 
 ## Other rules
 - Text is matched by code point and never normalized, as on a small device. An e followed by U+0301
@@ -27,7 +37,7 @@
 - A name can be defined once, and a pair of classes kerned once. More `left` or `right` lines for a
   class add to it.
 - Rows and `use`, `offset` and `advance` lines belong to the last `letter` or `shape` above them, even
-  after a blank, `left`, `right` or `kern` line. So a divider of `#`s is a row of pixels.
+  after a blank line or any other kind. So a divider of `#`s is a row of pixels.
 - A drawing that ends to the left of its origin has an advance of 0, unless one is given.
 - `render` grows its picture to show ink that's outside the line, and doesn't wrap long lines.
 - `--out` is refused if it's a file that can't be read, even an empty one. It's looked at just before
@@ -35,3 +45,18 @@
 - /dev/stdout and /dev/stderr, also as /dev/fd/N or /proc/self/fd/N, are streams even if the shell has
   sent them to a file. Any other link to that file is judged by what the file holds.
 - Sizes and warnings go to standard error. Only the first mistake in a source is reported.
+- An import may be any file that can be read, even outside the source's folder. That folder is the one
+  in the source's name as it's given, even if the source is a link. Each import counts as an input.
+- A `baseline` in a source with no imports does nothing. An ascent that stands in for it isn't held to
+  0 to 128. A height that's worked out has to be from 1 to 128, or it's a mistake on the first import's
+  line.
+- Every BDF needs an ascent and a descent, even if they aren't used. An empty CHARSET_REGISTRY is no
+  registry.
+- A BDF may begin with a byte-order mark. Whatever follows its first ENDFONT is ignored. If a keyword
+  is repeated in the header or in a glyph, the last one counts.
+- A BDF's numbers have to be whole and fit in 64 bits, and a BBX's w and h can't be negative. But an
+  ENCODING of any size is only skipped, and a number that isn't used, such as the point size, may have
+  a fraction.
+- After BITMAP, a line is a row if it's one word or begins with a word of hex digits, apart from
+  COMMENT and the keywords that end a glyph. A BITMAP outside any glyph is refused, since it's a letter
+  that has lost its STARTCHAR.
