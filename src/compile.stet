@@ -17,16 +17,15 @@ type Directory { positions: Map<Name, Int> }
 // The kerning classes for one side of a pair, by their names and by their members' positions.
 type Classes { side: Text, named: Map<Text, Class> = Map(), members: Map<Int, Class> = Map() }
 
-pub fn compile(text: Str) -> Font fails Mistake {
-  claim if succeeds { result.height == source.parse(text).height }
-  claim if succeeds { has_letters_of(result, source.parse(text).definitions) }
-  claim if succeeds { has_kerning_of(result, source.parse(text)) }
-  claim if succeeds { has_no_loop(source.parse(text).definitions) }
+pub fn compile(parsed: Source) -> Font fails Mistake {
+  claim if succeeds { result.height == parsed.height }
+  claim if succeeds { has_letters_of(result, parsed.definitions) }
+  claim if succeeds { has_kerning_of(result, parsed) }
+  claim if succeeds { has_no_loop(parsed.definitions) }
   claim if succeeds {
     every glyph in result.glyphs { glyph.drawing.is_cropped() }
   }
 
-  parsed = source.parse(text)
   definitions = parsed.definitions
   directory = Directory(definitions)
   left = Classes("left", parsed.left, directory)

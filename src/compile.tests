@@ -1,22 +1,26 @@
 import ./bitmap { Area }
 import ./render { Renderer }
+import ./source { parse }
 import ./terminal_art { as_ascii }
 
 fn drawn(font: Font, text: Str) -> Text { as_ascii(Renderer(font).draw(text.char_list()).image) }
 
 fn complaint(text: Str) -> Text {
-  _ = compile("height 3\n{text}") catch mistake { return "{mistake.line}: {mistake.message}" }
+  _ = compile(parse("height 3\n{text}")) catch mistake {
+    return "{mistake.line}: {mistake.message}"
+  }
+
   "accepted"
 }
 
 test "a drawing is cropped to its ink, and stays where it was drawn" {
-  font = compile("height 3\nletter a\n....\n.#..\n..#.")
+  font = compile(parse("height 3\nletter a\n....\n.#..\n..#."))
   expect font.glyphs[0].drawing.area == Area { left: 1, top: 1, right: 3, bottom: 3 }
   expect drawn(font, "aa") == "........\n.#...#..\n..#...#.\n"
 }
 
 test "a letter is assembled from parts that are defined later, and advances as the first does" {
-  font = compile("""
+  font = compile(parse("""
     height 3
     letter ế
       use ê
@@ -29,13 +33,13 @@ test "a letter is assembled from parts that are defined later, and advances as t
       ##.
     shape dot
       #
-    """)
+    """))
   expect drawn(font, "ếêе") == "..#......\n#..#.....\n##.##.##.\n"
   expect font.glyphs.size == 4 and font.characters.size == 4
 }
 
 test "a pair is kerned by its classes, in that order only" {
-  font = compile("""
+  font = compile(parse("""
     height 1
     kern bars dots -2
     left bars -
@@ -49,7 +53,7 @@ test "a pair is kerned by its classes, in that order only" {
       #..
     letter :
       use .
-    """)
+    """))
   expect drawn(font, "-.") == "##.#..\n" and drawn(font, "=.") == "###.#..\n"
   expect drawn(font, ".-") == "#..##...\n"
   expect drawn(font, "-:") == "##...#..\n"  // A letter doesn't take its part's classes.
@@ -65,7 +69,9 @@ test "a side has room for 255 classes" {
   expect complaint("{text}right more U+0") == "1022: a font can hold only 255 right classes"
 }
 
-fn advance(lines: Str) -> u8 { compile("height 1\nletter a\n{lines}").glyphs[0].advance }
+fn advance(lines: Str) -> u8 {
+  compile(parse("height 1\nletter a\n{lines}")).glyphs[0].advance
+}
 
 test advance {
   "#.."              => 3

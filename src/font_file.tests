@@ -1,4 +1,5 @@
 import ./compile { compile }
+import ./source { parse }
 
 const sample_source = """
   height 3
@@ -29,10 +30,12 @@ const sample_body: List<u8> = [
 
 fn sealed(body: [u8]) -> List<u8> { concat([body, crc.crc32(0, body).le_bytes()]) }
 
-test "the format, worked by hand" { expect encode(compile(sample_source)) == sealed(sample_body) }
+test "the format, worked by hand" {
+  expect encode(compile(parse(sample_source))) == sealed(sample_body)
+}
 
 fn range_count(letters: Str) -> Int {
-  character_ranges(compile("height 1\nletter {letters}\n#")).0.size
+  character_ranges(compile(parse("height 1\nletter {letters}\n#"))).0.size
 }
 
 test range_count {
@@ -42,17 +45,16 @@ test range_count {
 }
 
 test "a file reads back as the font that was written" {
-  expect decode(sealed(sample_body)) == compile(sample_source)
+  expect decode(sealed(sample_body)) == compile(parse(sample_source))
 
-  font = compile(
-    each(
-      "height 1",
-      "height 128\nletter U+0 U+D7FF U+E000 U+10FFFF\nadvance 255",
-      "height 1\nletter a\noffset -127 -127\n{"{"#".repeat(255)}\n".repeat(255)}",
-      "height 1\nletter a\n#\nleft x a",
-      "height 1\nletter a\n#\nright x a",
-    )
+  text = each(
+    "height 1",
+    "height 128\nletter U+0 U+D7FF U+E000 U+10FFFF\nadvance 255",
+    "height 1\nletter a\noffset -127 -127\n{"{"#".repeat(255)}\n".repeat(255)}",
+    "height 1\nletter a\n#\nleft x a",
+    "height 1\nletter a\n#\nright x a",
   )
+  font = compile(parse(text))
   expect decode(encode(font)) == font
 }
 

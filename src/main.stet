@@ -9,6 +9,7 @@ import ./font { Font }
 import ./font_file
 import ./meaning { agrees_with, has_no_idle_class, is_used, keeps_parts_of }
 import ./render { Renderer }
+import ./source { parse }
 import ./subset { subset }
 import ./terminal_art
 import ./usage { Usage, appears_in }
@@ -78,7 +79,7 @@ fn run(command: Command) -> u8 {
 fn build(source: cli.File, out: Path) {
   // What's saved is the font that the source describes.
   claim before save(font, _) {
-    last io.read_text(source.path()) returned text and identical(font, compile(text))
+    last io.read_text(source.path()) returned text and identical(font, compile(parse(text)))
   }
 
   claim before save(_, target) { identical(target, out) and is_apart(source, out) }
@@ -86,7 +87,7 @@ fn build(source: cli.File, out: Path) {
 
   refuse_to_replace(source.path(), out)
   text = io.read_text(source.path())
-  font = compile(text) catch mistake {
+  font = compile(parse(text)) catch mistake {
     fail Failure { message: "{source.text()}:{mistake.line}: {mistake.message}" }
   }
 

@@ -7,7 +7,7 @@ import server/scenarios {
   write_file,
 }
 
-const source = """
+const full_source = """
   height 3
   letter l
     #..
@@ -32,7 +32,7 @@ const source = """
 
 // Runs a test's commands on a machine that has that source in full.txt, and its font in full.
 fn with_tool(scene: fn()) {
-  scenarios.run(main, autostart: false, files: [("full.txt", source)], () => {
+  scenarios.run(main, autostart: false, files: [("full.txt", full_source)], () => {
     expect run_command("build full.txt -o full")
       == CommandResult { stderr: "4 characters, 5 glyphs, 1 kerning pair, 131 bytes\n" }
     scene()
@@ -277,7 +277,7 @@ test "files that can't be used" with scenarios {
     expect run_command("build full.txt -o ./full.txt") == failure("--out would replace an input")
     expect run_command("subset full full.txt -o {each("full", "full.txt")}")
       == failure("--out would replace an input")
-    expect read_file("full.txt") == source
+    expect read_file("full.txt") == full_source
   })
 }
 
@@ -292,7 +292,7 @@ test "a forgotten name for the output doesn't cost a translation or a source" wi
     expect run_command("subset full -o de en") == not_a_font("de")
     expect run_command("build full.txt -o de") == not_a_font("de")
     expect run_command("subset full en -o full.txt") == not_a_font("full.txt")
-    expect read_file("de") == "ló\n" and read_file("full.txt") == source
+    expect read_file("de") == "ló\n" and read_file("full.txt") == full_source
   })
 }
 

@@ -5,6 +5,7 @@ import ./firmware { Firmware, Picture }
 import ./font { Font }
 import ./font_file { decode, encode }
 import ./render { Renderer }
+import ./source { parse }
 import ./subset { subset }
 
 // The characters that each slot may stand for. The gaps between their codes make ranges with empty
@@ -238,7 +239,7 @@ test "from source to subset, a font draws what the model does" (rough: Plan, typ
   set_time_limit(120s)
   plan = rough.within(each(4, 127, 128))
   if plan.is_past_a_limit() {
-    expect compile(plan.source()) fails _
+    expect compile(parse(plan.source())) fails _
     return
   }
 
@@ -246,7 +247,7 @@ test "from source to subset, a font draws what the model does" (rough: Plan, typ
   text = drawable.map(choice => plan.letter_for(choice))
   expected = plan.draw(drawable)
 
-  full_file = encode(compile(plan.source()))
+  full_file = encode(compile(parse(plan.source())))
   full = decode(full_file)
   expect picture_of(full, text) == expected
   expect Firmware(full_file).draw(text) == expected
@@ -272,7 +273,7 @@ test "from source to subset, a font draws what the model does" (rough: Plan, typ
 test "leaving out characters never makes a file larger" (in_full: u32, wanted: u32) {
   codes = List.filled_by(32, bit => bit).filter(bit => (in_full >> bit) & 1 == 1)
   letters = codes.map(code => " U+{code.hex(4)}").join("")
-  full = compile("height 1\nletter z{letters}\n#")
+  full = compile(parse("height 1\nletter z{letters}\n#"))
   kept = codes.filter(bit => (wanted >> bit) & 1 == 1).map(code => Char(u8(code)))
   expect encode(subset(full, Set.of(kept + ['z']))).size <= encode(full).size
 }

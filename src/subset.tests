@@ -1,6 +1,9 @@
 import ./compile { compile }
+import ./source { parse }
 
-fn cut(source: Str, wanted: Str) -> Font { subset(compile(source), Set.of(wanted.char_list())) }
+fn cut(source: Str, wanted: Str) -> Font {
+  subset(compile(parse(source)), Set.of(wanted.char_list()))
+}
 
 test "a shape stays however indirectly it's used, and is renumbered" {
   full = """
@@ -34,7 +37,7 @@ test "a shape stays however indirectly it's used, and is renumbered" {
       use plain_u 0 1
       use two_dots
     """
-  expect cut(full, "ü?") == compile(needed)
+  expect cut(full, "ü?") == compile(parse(needed))
 }
 
 const kerned = """
@@ -60,14 +63,14 @@ const kerned = """
   """
 
 test "a class only stays if it affects a pair of kept letters" {
-  expect cut(kerned, "abc").kerning == compile(kerned).kerning
+  expect cut(kerned, "abc").kerning == compile(parse(kerned)).kerning
   expect cut(kerned, "ab").kerning == Kerning { column_count: 2, rows: [[1, 2]] }
   expect cut(kerned, "bc").kerning == Kerning { column_count: 1, rows: [[3], [4]] }
   expect cut(kerned, "bç").kerning == Kerning {}  // c is only a part here.
 }
 
 test "a glyph's other characters go" {
-  expect cut("height 1\nletter A Α А\n#", "Α") == compile("height 1\nletter Α\n#")
+  expect cut("height 1\nletter A Α А\n#", "Α") == compile(parse("height 1\nletter Α\n#"))
 }
 
-test "nothing may be wanted" { expect cut(kerned, "") == compile("height 1") }
+test "nothing may be wanted" { expect cut(kerned, "") == compile(parse("height 1")) }
