@@ -47,11 +47,13 @@ pub data Source {
   kerns: List<Kern> = [],
 }
 
+// Ends each line with an LF, since `lines` doesn't split at a lone CR.
+pub fn with_plain_endings(text: Str) -> Text { text.replace("\r\n", "\n").replace("\r", "\n") }
+
 pub fn parse(text: Str) -> Source fails Mistake {
-  // `lines` doesn't split at a lone CR.
-  with_plain_endings = text.replace("\r\n", "\n").replace("\r", "\n")
+  plain = with_plain_endings(text)
   var parser = Parser {}
-  for index, line in with_plain_endings.lines() {
+  for index, line in plain.lines() {
     words = line.words().list()
     comment = words.find_where(word => word.starts_with("//")) else words.size
     if comment == 0 { continue }

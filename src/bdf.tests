@@ -1,0 +1,126 @@
+const sample = """
+  STARTFONT 2.1
+  SIZE 7 75 75
+  FONTBOUNDINGBOX 10 8 -1 -2
+  FONT_ASCENT 5
+  CHARSET_REGISTRY "ISO10646"
+  CHARSET_ENCODING "1"
+  DWIDTH 6 0
+  CHARS 99
+  STARTCHAR j
+  ENCODING 106
+  DWIDTH 2 0
+  BBX 5 2 -1 -2
+  BITMAP
+  4f
+  A8
+  ENDCHAR
+  STARTCHAR space
+  ENCODING 32
+  BBX 0 0 0 0
+  BITMAP
+  ENDCHAR
+  ENDFONT
+  """
+
+test "a font's measures and letters are read" {
+  j = Letter {
+    line: 9,
+    advance: Advance { line: 11, pixels: 2 },
+    bounds: Bounds { width: 5, height: 2, x: -1, y: -2 },
+    rows: ["4f", "A8"],
+  }
+
+  space = Letter {
+    line: 17,
+    advance: Advance { line: 7, pixels: 6 },
+    bounds: Bounds { width: 0, height: 0, x: 0, y: 0 },
+    rows: [],
+  }
+
+  letters = Map.of_pairs([('j', j), (' ', space)])
+  expect parse(sample) == Bdf { ascent: 5, descent: 2, letters, skipped_count: 0 }
+
+  other = parse(sample.replace("FONT_ASCENT 5", "FONT_DESCENT 3"))
+  expect other.ascent == 6 and other.descent == 3
+}
+
+test is_bdf {
+  "STARTFONT 2.1"            => true
+  "\u{feff}\r\n STARTFONT\r" => true
+  "STARTFONTS"               => false
+  "// STARTFONT"             => false
+  ""                         => false
+}
+
+test "a glyph that's no Unicode character is counted, even if its code is repeated" {
+  code = each("-1", "-1 106", "55296", "57343", "1114112", "4294967402", "9".repeat(30))
+  font = parse(sample.replace("ENCODING 106", "ENCODING {code}").replace("32", code))
+  expect font.letters.is_empty() and font.skipped_count == 2
+}
+
+test "a comment needn't be UTF-8, and any line ending will do" {
+  ending = each("\n", "\r\n", "\r")
+  (before, after) = sample.replace("\n", ending).cut_text("CHARS 99")
+  file = concat(["\u{feff}", before, "COMMENT ", [0xa9, 0xff, 0xe2], try after])
+  expect parse(file) == parse(sample)
+}
+
+test "a file that's cut off anywhere is refused" {
+  file = sample.replace("CHARS 99", "COMMENT ENDFONT").replace("\n", each("\n", "\r\n", "\r"))
+  for size in 0..file.size { expect parse(file[..size]) fails _ }
+  expect parse(file).letters.size == 2
+}
+
+// What's said of the sample once `part` has been replaced.
+fn complaint(part: Str, by: Str) -> Text {
+  _ = parse(sample.replace(part, by)) catch mistake { return "{mistake.line}: {mistake.message}" }
+  "accepted"
+}
+
+test complaint {
+  "\"ISO10646\"", "iso10646"                     => "accepted"
+  "ISO10646", "Iso8859"                          => "accepted"
+  "ISO10646", ""                                 => "accepted"
+  "CHARSET_REGISTRY", "COMMENT"                  => "accepted"
+  "ISO10646", "KOI8"                             => "5: the character set is KOI8-1, and only ISO10646 and ISO8859-1 are Unicode"
+  "10646\"\nCHARSET_ENCODING \"1", "8859\"\nCHARSET_ENCODING \"15" => "5: the character set is ISO8859-15, and only ISO10646 and ISO8859-1 are Unicode"
+  "10646\"\nCHARSET_ENCODING", "8859\"\nCOMMENT" => "5: the character set is ISO8859, and only ISO10646 and ISO8859-1 are Unicode"
+  "SIZE 7 75 75", "SIZE 7.5 75 75 1"             => "accepted"
+  "SIZE 7 75 75", "SIZE 7 75 75 2"               => "2: this is a gray font, with 2 bits for each pixel"
+  "SIZE 7", "SIZE x"                             => "2: `x` isn't a number"
+  "FONTBOUNDINGBOX", "COMMENT"                   => "1: the font has no FONT_DESCENT and no FONTBOUNDINGBOX"
+  "FONTBOUNDINGBOX 10 8 -1 -2\nFONT_ASCENT", "FONT_DESCENT" => "1: the font has no FONT_ASCENT and no FONTBOUNDINGBOX"
+  "8 -1 -2", "8 -1 9223372036854775807"          => "3: `h + y` doesn't fit in 64 bits"
+  "8 -1 -2", "8 -1 -9223372036854775808"         => "3: `-y` doesn't fit in 64 bits"
+  "FONT_ASCENT 5", "FONT_ASCENT"                 => "4: FONT_ASCENT needs 1 number"
+  "ENCODING 106", "ENCODING 0x6A"                => "10: `0x6A` isn't a whole number"
+  "ENCODING 32", "ENCODING +0106"                => "18: `j` already has a glyph, on line 9"
+  "DWIDTH 2 0", "DWIDTH 2.5 0"                   => "11: `2.5` isn't a whole number"
+  "DWIDTH 2 0", "DWIDTH 2 -"                     => "11: `-` isn't a number"
+  "DWIDTH 2", "DWIDTH 9223372036854775808"       => "11: `9223372036854775808` doesn't fit in 64 bits"
+  "BBX 5 2 -1 -2", "BBX 5 2 -1"                  => "12: BBX needs 4 numbers"
+  "BBX 5 2", "BBX -5 2"                          => "12: a box can't have a negative width or height"
+  "ENCODING 106\n", ""                           => "9: this glyph has no ENCODING"
+  "DWIDTH 6 0", ""                               => "17: this glyph has no DWIDTH"
+  "BBX 0 0 0 0", ""                              => "17: this glyph has no BBX"
+  "0\nBITMAP", "0"                               => "17: this glyph has no BITMAP"
+  "A8\nENDCHAR", "A8"                            => "9: this glyph has no ENDCHAR"
+  "ENDCHAR\nENDFONT", "ENDFONT"                  => "17: this glyph has no ENDCHAR"
+  "STARTCHAR space", ""                          => "20: this BITMAP's glyph has no STARTCHAR"
+  "A8", ""                                       => "16: the BITMAP has 1 row, but BBX gives 2"
+  "A8", "A8\n00\n00"                             => "16: the BITMAP has 4 rows, but BBX gives 2"
+  "A8", "G8"                                     => "15: a row of a BITMAP has only hex digits"
+  "A8", "A8FG"                                   => "15: a row of a BITMAP has only hex digits"
+  "A8", "A8 00"                                  => "15: a row of a BITMAP has only hex digits"
+  "A8", "A"                                      => "15: this row has 4 bits, but BBX gives 5"
+  "A8", "\nCOMMENT\nCOMMENT 00\n  A8F \nATTRIBUTES 0000" => "accepted"
+  "\nENDFONT", "\nCOMMENT"                       => "22: there's no ENDFONT, so the file may have been cut off"
+  "ENDFONT", "ENDFONT\nSTARTCHAR \u{1a}"         => "accepted"
+}
+
+test "only a DWIDTH above the first glyph is the font's" {
+  moved = sample.replace("STARTCHAR space", "DWIDTH 9 0\nSTARTCHAR space")
+  font = parse(moved.replace("ENCODING 106", each("ENCODING 106", "ENCODING -1")))
+  expect font.letters[' '].advance.pixels == 6
+}
