@@ -3,7 +3,8 @@ part compile_proofs
 
 import graph
 import ./bitmap { Bitmap, Point }
-import ./font { Class, Font, Glyph, GlyphId, Kerning, Part, max_classes }
+import ./font { Class, Font, Glyph, GlyphId, Kerning, LineHeight, Part, max_classes }
+import ./imports { Imported, line_height, with_imports }
 import ./meaning { glyph_ink }
 import ./source { Definition, Kern, Membership, Mistake, Name, Source }
 import ./source_meaning {
@@ -17,8 +18,26 @@ type Directory { positions: Map<Name, Int> }
 // The kerning classes for one side of a pair, by their names and by their members' positions.
 type Classes { side: Text, named: Map<Text, Class> = Map(), members: Map<Int, Class> = Map() }
 
-pub fn compile(parsed: Source) -> Font fails Mistake {
-  claim if succeeds { result.height == parsed.height }
+// `imported` has a font for each of the source's imports, in order.
+pub fn compile(take parsed: Source, imported: [Imported] = []) -> Font fails Mistake {
+  require imported.size == parsed.imports.size
+  claim if succeeds { result.height == line_height(old parsed, imported) }
+  claim if succeeds {
+    has_letters_of(result, with_imports(old parsed, imported).definitions)
+  }
+
+  claim if succeeds { has_kerning_of(result, with_imports(old parsed, imported)) }
+  claim if succeeds { has_no_loop(with_imports(old parsed, imported).definitions) }
+  claim if succeeds {
+    every glyph in result.glyphs { glyph.drawing.is_cropped() }
+  }
+
+  height = line_height(parsed, imported)
+  assemble(with_imports(parsed, imported), height)
+}
+
+fn assemble(parsed: Source, height: LineHeight) -> Font {
+  claim if succeeds { result.height == height }
   claim if succeeds { has_letters_of(result, parsed.definitions) }
   claim if succeeds { has_kerning_of(result, parsed) }
   claim if succeeds { has_no_loop(parsed.definitions) }
@@ -31,12 +50,12 @@ pub fn compile(parsed: Source) -> Font fails Mistake {
   left = Classes("left", parsed.left, directory)
   right = Classes("right", parsed.right, directory)
 
-  var font = Font(parsed.height, kerning_table(parsed.kerns, left, right))
+  var font = Font(height, kerning_table(parsed.kerns, left, right))
   var ids = List<GlyphId?>.filled(definitions.size, none)
   order = parts_first(definitions, directory)
   spec kerning = font.kerning
   for done, position in order {
-    invariant font.glyphs.size == done and font.height == parsed.height
+    invariant font.glyphs.size == done and font.height == height
     invariant every at, id in ids {
       if id is some(n) { n < done and Int(order[n]) == at }
     }
@@ -138,7 +157,7 @@ fn crop(definition: Definition) -> Bitmap {
   claim result.is_cropped()
 
   (left, top) = definition.offset else (0, 0)
-  var pixels = List<(Int, Int)>()
+  var pixels = definition.imported_ink.map(((x, y)) => (Int(x), Int(y)))
   for y, row in definition.rows {
     for x, pixel in row.bytes {
       invariant every p: Point {

@@ -3,13 +3,15 @@ import cli
 import io
 import printf
 import system
+import ./bdf
 import ./characters
 import ./compile { compile }
 import ./font { Font }
 import ./font_file
+import ./imports { Imported }
 import ./meaning { agrees_with, has_no_idle_class, is_used, keeps_parts_of }
 import ./render { Renderer }
-import ./source { parse }
+import ./source { Mistake, Source, parse }
 import ./subset { subset }
 import ./terminal_art
 import ./usage { Usage, appears_in }
@@ -47,6 +49,9 @@ Subset is cli.Cli { out as "-o --out FONT", keep as "--keep TEXT" }
 // Ends the run with exit code 2.
 data Failure { message: Text }
 
+// A source, with a font for each of its imports.
+data Inputs { source: Source, imported: List<Imported> }
+
 // `size` is the file's own, which may be more than this program would write for the same font.
 data Loaded { font: Font, size: Int }
 
@@ -76,23 +81,60 @@ fn run(command: Command) -> u8 {
   0
 }
 
-fn build(source: cli.File, out: Path) {
-  // What's saved is the font that the source describes.
+fn build(file: cli.File, out: Path) {
+  // What's saved is the font that the source and its imports describe.
   claim before save(font, _) {
-    last io.read_text(source.path()) returned text and identical(font, compile(parse(text)))
+    last read_inputs(file, _) returned inputs
+      and identical(font, compile(inputs.source, inputs.imported))
   }
 
-  claim before save(_, target) { identical(target, out) and is_apart(source, out) }
+  claim before save(_, target) { identical(target, out) and is_apart(file, out) }
   claim if succeeds { save returned _ }
 
-  refuse_to_replace(source.path(), out)
-  text = io.read_text(source.path())
-  font = compile(parse(text)) catch mistake {
-    fail Failure { message: "{source.text()}:{mistake.line}: {mistake.message}" }
+  refuse_to_replace(file.path(), out)
+  Inputs { source: parsed, imported } = read_inputs(file, out) catch Mistake(mistake) {
+    fail failure_in(file, mistake)
   }
+
+  font = compile(parsed, imported) catch mistake { fail failure_in(file, mistake) }
+  warn_of_skipped(imported)
 
   size = save(font, out)
   io.print_error(summary(font, size))
+}
+
+fn read_inputs(file: cli.File, out: Path) -> Inputs {
+  parsed = parse(io.read_text(file.path()))
+  imported = parsed.imports.map(each => read_import(name_beside(file, each.file), each.line, out))
+  Inputs { source: parsed, imported }
+}
+
+// Unless it's absolute, `name` is found from the folder that `file` is in.
+fn name_beside(file: cli.File, name: Str) -> Text {
+  (folder, some(_)) = file.text().cut_last('/') else return name
+  if name.starts_with("/") { name } else { "{folder}/{name}" }
+}
+
+// `line` is the source's.
+fn read_import(name: Str, line: Int, out: Path) -> Imported {
+  // A source may import any file, as its author's own command line could name any.
+  path = system.any_path(name)
+  bytes = {
+    refuse_to_replace(path, out)
+    io.read(path)
+  } catch io.Error(e) {
+    fail Mistake { line, message: e.unquoted() }
+  }
+
+  if not bdf.is_bdf(bytes) {
+    fail Mistake { line, message: "{name}: it isn't a BDF, which begins with STARTFONT" }
+  }
+
+  Imported(name, bytes)
+}
+
+fn failure_in(file: cli.File, mistake: Mistake) -> Failure {
+  Failure { message: "{mistake.file else file.text()}:{mistake.line}: {mistake.message}" }
 }
 
 // Whether an input was found to be a different file from the output.
@@ -406,4 +448,13 @@ fn warn_of(lacking: [Char]) {
   if lacking.is_empty() { return }
   spellings = lacking.map(character => characters.spelling_of(character)).join(" ")
   io.print_error("bitfont: warning: the font lacks {spellings}")
+}
+
+// A file that's imported twice still gets one warning.
+fn warn_of_skipped(imported: [Imported]) {
+  for file, count in Map.of(imported, each => (each.file, each.font.skipped_count)) {
+    if count == 0 { continue }
+    glyphs = count.with_noun("glyph", "glyphs")
+    io.print_error("bitfont: warning: {file}: skipped {glyphs} with no Unicode character")
+  }
 }

@@ -430,3 +430,232 @@ test "subset and missing find just the characters that the strings were made of"
       == listed
   })
 }
+
+const tiny_bdf = """
+  STARTFONT 2.1
+  COMMENT A small sample
+  FONT -Misc-Tiny-Medium-R-Normal--7-70-75-75-P-40-ISO10646-1
+  SIZE 7 75 75
+  FONTBOUNDINGBOX 10 8 -1 -2
+  STARTPROPERTIES 4
+  FONT_ASCENT 5
+  FONT_DESCENT 2
+  CHARSET_REGISTRY "ISO10646"
+  CHARSET_ENCODING "1"
+  ENDPROPERTIES
+  CHARS 7
+  STARTCHAR space
+  ENCODING 32
+  SWIDTH 500 0
+  DWIDTH 2 0
+  BBX 0 0 0 0
+  BITMAP
+  ENDCHAR
+  STARTCHAR zero
+  ENCODING 48
+  SWIDTH 500 0
+  DWIDTH 4 0
+  BBX 3 5 0 0
+  BITMAP
+  E0
+  A0
+  A0
+  A0
+  E0
+  ENDCHAR
+  STARTCHAR T
+  ENCODING 84
+  SWIDTH 500 0
+  DWIDTH 4 0
+  BBX 3 5 0 0
+  BITMAP
+  E0
+  40
+  40
+  40
+  40
+  ENDCHAR
+  STARTCHAR j
+  ENCODING 106
+  SWIDTH 500 0
+  DWIDTH 2 0
+  BBX 2 7 -1 -2
+  BITMAP
+  40
+  00
+  40
+  40
+  40
+  40
+  80
+  ENDCHAR
+  STARTCHAR o
+  ENCODING 111
+  SWIDTH 500 0
+  DWIDTH 4 0
+  BBX 3 3 0 0
+  BITMAP
+  5f
+  bf
+  5f
+  ENDCHAR
+  STARTCHAR emdash
+  ENCODING 8212
+  SWIDTH 500 0
+  DWIDTH 10 0
+  BBX 9 1 0 2
+  BITMAP
+  FF80
+  ENDCHAR
+  STARTCHAR T.alt
+  ENCODING -1
+  SWIDTH 500 0
+  DWIDTH 4 0
+  BBX 1 1 0 0
+  BITMAP
+  80
+  ENDCHAR
+  ENDFONT
+
+  """
+
+const extra_bdf = """
+  STARTFONT 2.2
+  FONT extra
+  SIZE 4 75 75
+  FONTBOUNDINGBOX 5 4 0 -1
+  DWIDTH 6 0
+  CHARS 2
+  STARTCHAR T
+  ENCODING 84
+  SWIDTH 500 0
+  BBX 5 1 0 0
+  BITMAP
+  F8
+  ENDCHAR
+  STARTCHAR uni4E2D
+  ENCODING 20013
+  SWIDTH 500 0
+  BBX 5 4 0 -1
+  BITMAP
+  20
+  F8
+  F8
+  20
+  ENDCHAR
+  ENDFONT
+
+  """
+
+const panel_source = """
+  letter 0 // Replaces the imported one.
+    offset 0 1
+    .#..
+    #.#.
+    ###.
+    #.#.
+    .#..
+  import bdf/tiny.bdf
+  import bdf/extra.bdf
+  baseline 6
+  shape acute
+    .#
+    #.
+  letter ó
+    use o
+    use acute 1 0
+  left overhang T
+  right round ó
+  kern overhang round -1
+
+  """
+
+fn one_skipped(name: Str) -> Text {
+  "bitfont: warning: {name}: skipped 1 glyph with no Unicode character\n"
+}
+
+test "a source builds on two BDFs, and a subset keeps their letters" with scenarios {
+  with_tool(() => {
+    io.make_folders("fonts/bdf")
+    write_file("fonts/panel.txt", panel_source)
+    write_file("fonts/bdf/tiny.bdf", tiny_bdf)
+    write_file("fonts/bdf/extra.bdf", extra_bdf.replace("\n", "\r\n"))
+    write_file("ui.txt", "Tó0中\n")
+    expect run_command("build fonts/panel.txt -o panel.font") == CommandResult {
+      stderr: one_skipped("fonts/bdf/tiny.bdf")
+        + "8 characters, 9 glyphs, 1 kerning pair, 233 bytes\n",
+    }
+
+    expect run_command("subset panel.font ui.txt -o small.font").stderr
+      .contains("4 characters, 6 glyphs")
+    expect run_command("render {each("panel.font", "small.font")} --ascii Tó0中") == CommandResult {
+      stdout: """
+        .....#...........
+        ###.#...#........
+        .#.....#.#.......
+        .#..#..###...#...
+        .#.#.#.#.#.#####.
+        .#..#...#..#####.
+        .............#...
+        .................
+
+        """,
+    }
+  })
+}
+
+test "an import is found from the source's folder, unless it's absolute" with scenarios {
+  with_tool(() => {
+    io.make_folders("fonts/mine")
+    write_file("fonts/tiny.bdf", tiny_bdf)
+    write_file("/tmp/tiny.bdf", tiny_bdf)
+    file_details.make_symlink("../tiny.bdf", "fonts/mine/link")
+    (name, found) = each(
+      ("../tiny.bdf", "fonts/mine/../tiny.bdf"),
+      ("link", "fonts/mine/link"),
+      ("/tmp/tiny.bdf", "/tmp/tiny.bdf"),
+    )
+    write_file("fonts/mine/panel.txt", "import {name}\nimport {name}")
+    expect run_command("build fonts/mine/panel.txt -o out").stderr
+      .starts_with("{one_skipped(found)}6 characters, 6 glyphs")
+  })
+}
+
+test "an import that can't be used is a mistake on its line" with scenarios {
+  with_tool(() => {
+    io.make_folders("folder")
+    write_file("empty", "")
+    (name, problem) = each(
+      ("absent", "no such file or folder"),
+      ("folder", "it's a folder"),
+      ("full.txt", "it isn't a BDF, which begins with STARTFONT"),
+      ("empty", "it isn't a BDF, which begins with STARTFONT"),
+    )
+    write_file("panel.txt", "height 7\nimport {name}")
+    expect run_command("build panel.txt -o out") == failure("panel.txt:2: {name}: {problem}")
+    expect read_file("out") is none
+  })
+}
+
+test "a mistake in an import names its file and line, and nothing is written" with scenarios {
+  with_tool(() => {
+    (part, by, message) = each(
+      ("FF80", "FF", "74: this row has 8 bits, but BBX gives 9"),
+      ("DWIDTH 10", "DWIDTH -1", "71: `—` has an advance of -1, which isn't from 0 to 255"),
+      ("9 1 0 2", "9 1 120 2", "68: `—` has ink more than 127 pixels from its origin"),
+    )
+    write_file("bad.bdf", tiny_bdf.replace(part, by))
+    write_file("panel.txt", "import bad.bdf\n")
+    expect run_command("build panel.txt -o out") == failure("bad.bdf:{message}")
+    expect read_file("out") is none
+  })
+}
+
+test "an import isn't replaced" with scenarios {
+  with_tool(() => {
+    write_file("tiny.bdf", tiny_bdf)
+    write_file("panel.txt", "import tiny.bdf\n")
+    expect run_command("build panel.txt -o ./tiny.bdf") == failure("--out would replace an input")
+    expect read_file("tiny.bdf") == tiny_bdf
+  })
+}

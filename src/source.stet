@@ -3,7 +3,11 @@
 import ./characters
 import ./font { LineHeight, max_reach }
 
-pub data Mistake { line: Int, message: Text }
+pub data Mistake {
+  line: Int,
+  message: Text,
+  file: Text? = none,  // The imported file that has the line, if the source doesn't.
+}
 
 pub type Name = letter(Char) | shape(Text)
 
@@ -18,7 +22,7 @@ pub Name is Shown {
 
 pub data Use { line: Int, name: Name, dx: i8, dy: i8 }
 
-// A letter or a shape, with the lines below it.
+// A letter or a shape, with the lines below it, or else a letter that's imported.
 pub data Definition {
   line: Int,
   names: List<Name>,
@@ -26,12 +30,15 @@ pub data Definition {
   offset: (i8, i8)? = none,
   rows: List<Text> = [],
   parts: List<Use> = [],
+  imported_ink: List<(i8, i8)> = [],  // Each pixel's x and y.
 } where names.size > 0
 
-// Whether its own rows have a # at (x, y), once they're moved by its offset.
+// Whether its own rows have a # at (x, y) once they're moved by its offset, or it was imported with
+// ink there.
 pub spec fn Definition.has_ink(self, x: Int, y: Int) -> Bool {
   (left, top) = @offset else (0, 0)
-  @rows.get(y - top) is some(row) and row.bytes.get(x - left) == '#'
+  (@rows.get(y - top) is some(row) and row.bytes.get(x - left) == '#')
+    or any pixel in @imported_ink { pixel.0 == x and pixel.1 == y }
 }
 
 // A `left` or a `right` line, which adds letters to a kerning class for that side of a pair.
@@ -39,9 +46,13 @@ pub data Membership { line: Int, class: Text, letters: List<Char> }
 
 pub data Kern { line: Int, left_class: Text, right_class: Text, pixels: i8 }
 
+pub data Import { line: Int, file: Text }
+
 pub data Source {
-  height: LineHeight,
-  definitions: List<Definition>,
+  height: LineHeight? = none,
+  baseline: Int? = none,
+  imports: List<Import> = [],
+  definitions: List<Definition> = [],
   left: List<Membership> = [],
   right: List<Membership> = [],
   kerns: List<Kern> = [],
@@ -52,38 +63,36 @@ pub fn with_plain_endings(text: Str) -> Text { text.replace("\r\n", "\n").replac
 
 pub fn parse(text: Str) -> Source fails Mistake {
   plain = with_plain_endings(text)
-  var parser = Parser {}
+  var source = Source {}
   for index, line in plain.lines() {
     words = line.words().list()
     comment = words.find_where(word => word.starts_with("//")) else words.size
     if comment == 0 { continue }
-    parser.read_line(index + 1, words[0], words[1..comment])
+    source.read_line(index + 1, words[0], words[1..comment])
   }
 
-  height = parser.height else fail Mistake { line: 1, message: "the font has no `height` line" }
-  Source {
-    height,
-    definitions: parser.definitions,
-    left: parser.left,
-    right: parser.right,
-    kerns: parser.kerns,
+  if source.height is none and source.imports.is_empty() {
+    fail Mistake { line: 1, message: "the font has no `height` line" }
   }
+
+  source
 }
 
-type Parser {
-  height: LineHeight? = none,
-  definitions: List<Definition> = [],
-  left: List<Membership> = [],
-  right: List<Membership> = [],
-  kerns: List<Kern> = [],
-}
-
-fn Parser.read_line(edit self, line: Int, keyword: Str, operands: [Str]) {
+fn Source.read_line(edit self, line: Int, keyword: Str, operands: [Str]) {
   match keyword {
     "height" => {
       [rows] = operands else fail expected(line, "height ROWS")
       if @height is not none { fail repeated(line, keyword) }
       @height = number(line, rows, 1, max_reach + 1)
+    }
+    "baseline" => {
+      [rows] = operands else fail expected(line, "baseline ROWS")
+      if @baseline is not none { fail repeated(line, keyword) }
+      @baseline = number(line, rows, 0, max_reach + 1)
+    }
+    "import" => {
+      [file] = operands else fail expected(line, "import FILE")
+      @imports.push(Import { line, file })
     }
     "letter" => {
       if operands.is_empty() { fail expected(line, "letter CHARACTER...") }
@@ -132,7 +141,7 @@ fn Parser.read_line(edit self, line: Int, keyword: Str, operands: [Str]) {
   }
 }
 
-fn Parser.read_row(edit self, line: Int, row: Str, rest: [Str]) {
+fn Source.read_row(edit self, line: Int, row: Str, rest: [Str]) {
   if not row.starts_with("#") and not row.starts_with(".") {
     fail Mistake { line, message: "`{row}` isn't a keyword or a row of pixels" }
   }

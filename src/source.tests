@@ -32,6 +32,11 @@ test "every kind of line in a definition" {
   expect parse(text) == Source { height: 3, definitions: [slash, wide_slash] }
 }
 
+test "a source that imports needs no height" {
+  imports: List<Import> = [Import { line: 1, file: "a.bdf" }, Import { line: 3, file: "/b//c" }]
+  expect parse("import a.bdf // Latin\nbaseline 0\nimport /b//c") == Source { baseline: 0, imports }
+}
+
 test "a file from Windows reads the same" {
   expect parse("\u{feff}height 3\r\nletter a\r\n\t#\r\n") == parse("height 3\nletter a\n#")
 }
@@ -79,6 +84,13 @@ test complaint {
   "height 129"                       => "1: `129` isn't a whole number from 1 to 128"
   "height 128"                       => "accepted"
   "height 1\nheight 1"               => "2: `height` was already given"
+  "baseline 3"                       => "1: the font has no `height` line"
+  "baseline"                         => "1: expected `baseline ROWS`"
+  "baseline -1"                      => "1: `-1` isn't a whole number from 0 to 128"
+  "baseline 129"                     => "1: `129` isn't a whole number from 0 to 128"
+  "baseline 128\nbaseline 128"       => "2: `baseline` was already given"
+  "import"                           => "1: expected `import FILE`"
+  "import my font.bdf"               => "1: expected `import FILE`"
   "letter"                           => "1: expected `letter CHARACTER...`"
   "letter ab"                        => "1: `ab` isn't one character, or a code such as U+00E9"
   "shape a b"                        => "1: expected `shape NAME`"
