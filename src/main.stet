@@ -11,14 +11,14 @@ import ./font_file
 import ./imports { Imported }
 import ./meaning { agrees_with, has_no_idle_class, is_used, keeps_parts_of }
 import ./render { Renderer }
-import ./source { Mistake, Source, parse }
+import ./source { Import, Mistake, Source, parse }
 import ./subset { subset }
 import ./terminal_art
 import ./usage { Usage, appears_in }
 
 // Builds binary bitmap fonts, and cuts them down to the characters that a product needs.
 type Command =
-  | build(source: cli.File, Build)                    // compile letters drawn as text
+  | build(source: cli.File, Build)                    // compile letters drawn as text, or a BDF
   | subset(font: cli.File, strings: Files, Subset)    // keep only what the strings need
   | render(font: cli.File, text: List<Word>, Render)  // draw each TEXT, or standard input
   | missing(font: cli.File, strings: Files)           // list the characters that the font lacks
@@ -104,7 +104,16 @@ fn build(file: cli.File, out: Path) {
 }
 
 fn read_inputs(file: cli.File, out: Path) -> Inputs {
-  parsed = parse(io.read_text(file.path()))
+  bytes = io.read(file.path())
+  if bdf.is_bdf(bytes) {
+    only_import = Import { line: 1, file: file.text() }
+    return Inputs {
+      source: Source { imports: [only_import] },
+      imported: [Imported(file.text(), bytes)],
+    }
+  }
+
+  parsed = parse(bytes.utf8() else fail io.error(file.path(), :not_utf8))
   imported = parsed.imports.map(each => read_import(name_beside(file, each.file), each.line, out))
   Inputs { source: parsed, imported }
 }

@@ -659,3 +659,62 @@ test "an import isn't replaced" with scenarios {
     expect read_file("tiny.bdf") == tiny_bdf
   })
 }
+
+test "a BDF is built as a source with only that import is" with scenarios {
+  with_tool(() => {
+    write_file("tiny.bdf", concat([tiny_bdf.replace("\n", each("\n", "\r")), "COMMENT ", [0xa9]]))
+    expect run_command("build tiny.bdf -o tiny.font") == CommandResult {
+      stderr: one_skipped("tiny.bdf") + "6 characters, 6 glyphs, 0 kerning pairs, 164 bytes\n",
+    }
+
+    expect run_command("render tiny.font --ascii 'T oj—'") == CommandResult {
+      stdout: """
+        ###.......#...........
+        .#....................
+        .#.....#..#.#########.
+        .#....#.#.#...........
+        .#.....#..#...........
+        ..........#...........
+        .........#............
+
+        """,
+    }
+
+    write_file("panel.txt", "import tiny.bdf")
+    expect run_command("build panel.txt -o panel.font").exit_code == 0
+    expect read_file_bytes("panel.font") == read_file_bytes("tiny.font")
+  })
+}
+
+test "only a BDF needn't be UTF-8" with scenarios {
+  with_tool(() => {
+    write_file("latin1.txt", concat(["height 1 // ", [0xa9]]))
+    expect run_command("build latin1.txt -o out") == failure("latin1.txt: it isn't UTF-8 text")
+  })
+}
+
+test "a BDF in another character set, or with a short row or no end, is refused" with scenarios {
+  // Its header, and the T.
+  lines = tiny_bdf.lines()
+  start = (lines[..12] + lines[31..43]).join("\n")
+  underscore = "STARTCHAR underscore\nENCODING 95\nSWIDTH 500 0\nDWIDTH 10 0\nBBX 9 1 0 -1\nBITMAP\nFF\nENDCHAR"
+  (text, message) = each(
+    (
+      "{start}\nENDFONT\n".replace("ISO10646", "KOI8").replace("\"1\"", "\"R\""),
+      "9: the character set is KOI8-R, and only ISO10646 and ISO8859-1 are Unicode",
+    ),
+    (
+      "{start}\n{underscore}\nENDFONT\n".replace("ISO10646", "ISO8859"),
+      "31: this row has 8 bits, but BBX gives 9",
+    ),
+    ("{start}\n", "24: there's no ENDFONT, so the file may have been cut off"),
+  )
+
+  with_tool(() => {
+    write_file("bad.bdf", text)
+    write_file("panel.txt", "import bad.bdf\n")
+    expect run_command("build {each("bad.bdf", "panel.txt")} -o out")
+      == failure("bad.bdf:{message}")
+    expect read_file("out") is none
+  })
+}
