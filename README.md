@@ -22,7 +22,7 @@ U+00DF	ß	example/de.txt:2
 
 | Command | What it does |
 |-|-|
-| `build SOURCE -o FONT` | Compiles letters drawn as text into a font file, which [FORMAT.md](FORMAT.md) describes. |
+| `build SOURCE -o FONT` | Compiles letters drawn as text, or a BDF, into a font file, which [FORMAT.md](FORMAT.md) describes. |
 | `subset FONT STRINGS... -o FONT` | Keeps the characters in the STRINGS files and in each `--keep TEXT`. It warns of any that the font lacks, but still writes the font and exits with 0. |
 | `render FONT [TEXT...]` | Draws each TEXT, or each line of standard input. `--ascii` draws pixels as `#` and `.`. A character that the font lacks is drawn as a box, with a warning. |
 | `missing FONT STRINGS...` | Lists each character that the font lacks, and where it's first used. It exits with 1 if there are any. |
@@ -81,6 +81,77 @@ being read.
   can have 255 parts, an advance of 255, and ink up to 127 pixels from its origin. Offsets and kerning
   go from -127 to 127. A source that goes past a limit is refused.
 - Parts may nest to any depth. [FORMAT.md](FORMAT.md) says what that costs a device.
+
+## Building on a BDF font
+
+A source can import the letters of BDF fonts, and add its own. This is example/icons.txt:
+
+    import tiny.bdf     // Found from this file's folder.
+    baseline 6          // One row more than its ascent, to make room for accents.
+
+    letter ♥
+      offset 0 2
+      ##.##.
+      #####.
+      .###..
+      ..#...
+
+    shape acute
+      .#
+      #.
+
+    letter ó
+      use o             // An imported letter.
+      use acute 1 0
+
+    left overhang T
+    right round o
+    kern overhang round -1
+
+Try it, and build the BDF by itself, which is the same as a source with only that import:
+
+    bitfont build example/icons.txt -o tmp/icons.font
+    bitfont render tmp/icons.font --ascii 'Tojó ♥'
+    bitfont build example/tiny.bdf -o tmp/tiny.font
+
+```
+...........#.........
+###....#..#..........
+.#.............##.##.
+.#..#..#..#....#####.
+.#.#.#.#.#.#....###..
+.#..#..#..#......#...
+.......#.............
+......#..............
+```
+
+- `import FILE` takes one word. Unless it's absolute, it's found from the source's folder.
+- A `letter` of yours replaces an imported one, wherever it stands. Among imports, the first that has
+  the character wins. `use`, `left` and `right` always mean the winner, so a replacement that uses its
+  own character is a loop. A replaced glyph isn't in the font, and is held to no limit.
+- All imports share one baseline. `baseline ROWS`, from 0 to 128, gives the number of rows above it.
+  The default is the first import's ascent. Your own rows still begin at the top of the line.
+- With no `height`, the line's height is the baseline plus the first import's descent.
+
+A BDF is known by its first word, `STARTFONT`. Its lines end as a source's do, and its comments and
+properties needn't be UTF-8. Blank lines, and keywords that aren't named here, are ignored.
+
+- Ascent and descent are FONT_ASCENT and FONT_DESCENT. Where one is absent, `FONTBOUNDINGBOX w h x y`
+  gives it: h + y for ascent, and -y for descent.
+- A glyph runs from STARTCHAR to ENDCHAR, and ENCODING is its code point. If that's no Unicode
+  character, such as -1, the glyph is skipped, and one warning for the file counts those.
+- Its advance is its DWIDTH, or else a DWIDTH above the first glyph.
+- With `BBX w h x y`, h rows of hex digits follow BITMAP. The highest bit is the leftmost pixel, and
+  bits past w are ignored. The left column is x pixels right of the pen, and the top row is the line's
+  row baseline - y - h, counting from 0.
+
+`build` writes nothing, and names the BDF and the line, for:
+- A character set other than ISO10646 or ISO8859-1. A font with no CHARSET_REGISTRY is accepted.
+- A gray font, whose SIZE has a fourth number other than 1.
+- No ascent or descent, no ENDFONT, a malformed number, or one character twice.
+- A glyph with no ENCODING, advance, BBX, BITMAP or ENDCHAR, with too few or too many rows, or with a
+  row that isn't hex or has fewer than w bits.
+- A letter with a negative advance, or past one of the limits above. Ink is measured after cropping.
 
 ## What's proved, and what's tested
 

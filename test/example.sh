@@ -4,6 +4,7 @@ set -eu
 example=$(dirname "$0")/../example
 
 "$PROGRAM" build "$example/panel.txt" -o panel.font
+[ "$(cksum < panel.font)" = '2520072188 1946' ]  # As it was before there were imports.
 "$PROGRAM" subset panel.font "$example/en.txt" "$example/fr.txt" --keep 0123456789 -o kettle.font
 [ "$(wc -c < kettle.font)" -lt "$(wc -c < panel.font)" ]
 
@@ -45,3 +46,30 @@ code=0
 "$PROGRAM" render panel.font "$(printf 'caf\351')" 2> error || code=$?
 [ "$code" = 2 ]
 grep -q "isn't UTF-8" error
+
+# README.md's import, whose source is in another folder.
+"$PROGRAM" build "$example/tiny.bdf" -o tiny.font
+"$PROGRAM" build "$example/icons.txt" -o icons.font
+cat > expected <<'END'
+...........#.........
+###....#..#..........
+.#.............##.##.
+.#..#..#..#....#####.
+.#.#.#.#.#.#....###..
+.#..#..#..#......#...
+.......#.............
+......#..............
+END
+"$PROGRAM" render icons.font --ascii 'Tojó ♥' > actual
+diff expected actual
+
+# An import is found from a folder whose name isn't UTF-8, by an absolute path, and through a pipe.
+folder=$(printf 'caf\351')
+cp -R "$example" "$folder"
+"$PROGRAM" build "$folder/icons.txt" -o again.font
+cmp icons.font again.font
+echo 'import /dev/stdin' > "$folder/piped.txt"
+cat "$example/tiny.bdf" | "$PROGRAM" build "$folder/piped.txt" -o again.font
+cmp tiny.font again.font
+cat "$example/tiny.bdf" | "$PROGRAM" build /dev/stdin -o again.font
+cmp tiny.font again.font

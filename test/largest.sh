@@ -31,6 +31,7 @@ awk 'BEGIN {
 
 "$PROGRAM" build wide.txt -o wide.font 2> summary
 grep -q '^65,535 characters, 65,535 glyphs' summary
+[ "$(cksum < wide.font)" = '3482332171 2555381' ]  # As it was before there were imports.
 "$PROGRAM" subset wide.font strings -o narrow.font
 "$PROGRAM" missing narrow.font strings
 
@@ -40,6 +41,47 @@ awk -f "$(dirname "$0")/draw.awk" wide.txt strings > source.out
 "$PROGRAM" render narrow.font --ascii < strings > subset.out
 cmp source.out full.out
 cmp source.out subset.out
+
+# A BDF of as many letters, in boxes of many sizes and places, and a source that draws the same.
+awk 'BEGIN {
+  print "STARTFONT 2.1\nFONT_ASCENT 14\nFONT_DESCENT 2"
+  print "height 16" > "drawn.txt"
+  for (n = 0; n < 65535; n++) {
+    w = 16 - n % 7; h = 16 - n % 5; left = n % 3 - 1; bottom = n % 4 - 3
+    printf "STARTCHAR c\nENCODING %d\nDWIDTH %d 0\n", 65536 + n, n % 20
+    printf "BBX %d %d %d %d\nBITMAP\n", w, h, left, bottom
+    printf "letter U+%X\nadvance %d\noffset %d %d\n", 65536 + n, n % 20, left, 14 - bottom - h > "drawn.txt"
+    for (y = 0; y < h; y++) {
+      bits = (n * 40503 + y * 7919) % 65536
+      printf "%04X\n", bits
+      row = ""
+      for (x = 0; x < 16; x++) { row = (bits % 2 ? "#" : ".") row; bits = int(bits / 2) }
+      print substr(row, 1, w) > "drawn.txt"
+    }
+    print "ENDCHAR"
+  }
+  print "ENDFONT"
+}' > wide.bdf
+
+"$PROGRAM" build wide.bdf -o imported.font 2> summary
+grep -q '^65,535 characters, 65,535 glyphs' summary
+"$PROGRAM" build drawn.txt -o drawn.font
+cmp drawn.font imported.font
+"$PROGRAM" subset imported.font strings -o narrow.font
+awk -f "$(dirname "$0")/draw.awk" drawn.txt strings > source.out
+"$PROGRAM" render narrow.font --ascii < strings > subset.out
+cmp source.out subset.out
+
+# A replaced glyph leaves room for its replacement, but one more letter is too many.
+printf 'import wide.bdf\nimport wide.bdf\nletter U+10000\n#\n' > replaced.txt
+"$PROGRAM" build replaced.txt -o replaced.font
+printf 'import wide.bdf\nletter a\n#\n' > crowded.txt
+code=0
+"$PROGRAM" build crowded.txt -o crowded.font 2> error || code=$?
+[ "$code" = 2 ]
+last=$(grep -n STARTCHAR wide.bdf | tail -n 1 | cut -d : -f 1)
+grep -q "^bitfont: wide.bdf:$last: .* is past the 65535 glyphs" error
+[ ! -e crowded.font ]
 
 # One letter whose only ink is 65,534 parts down. Each shape uses the next one twice.
 chain() {
