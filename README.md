@@ -171,11 +171,17 @@ Proved of lacking characters:
 Those proofs begin at the lines of each file and each `--keep`. They end at the font that's handed
 over to be saved, and the characters or pixels that are handed over to be printed.
 
-Proved of a source that `build` accepts, once its lines have been parsed:
-- The font has just the letters that the source defines. Each has the ink of its rows and of its
-  parts, in place, and the advance and kerning that it's given, as src/source_meaning.stet defines.
+Proved of a source that `build` accepts, once its lines and its imports' have been parsed:
+- The font has just the letters that the source defines or imports. Each of your own has the ink of
+  its rows and of its parts, in place, and the advance that it's given, and each pair has the kerning
+  that it's given, as src/source_meaning.stet defines.
+- Any other letter has exactly the pixels of its hex rows, on the baseline, and its advance, from the
+  first import that has it. By the proofs above, it has them in a subset too.
+- The line's height is the one that's given, or else the baseline plus the first import's descent.
 - Cropping loses no pixel, moves none, and leaves no blank edge.
 - Nothing in it is assembled from itself, even a shape that no letter uses.
+
+It's also proved that no BDF is built unless one of its lines has ENDFONT for its first word.
 
 Proved of any font:
 - No glyph is assembled from itself, or has a part that doesn't exist.
@@ -185,15 +191,21 @@ Proved of any font:
 
 Checked on every run: a font is only saved if its bytes read back as the same font. It's proved that
 no command writes a file without that check, and that `build` and `subset` write only to `--out`,
-after checking that it's none of their inputs. It's also proved that a regular file at `--out` is only
-written after it's been found to be empty or to begin with `BFNT`, unless it's named as standard
-output or standard error. Recognizing those names is only tested. The check doesn't lock the file, so
-it misses what another program writes there during the save itself.
+after checking that it's none of their inputs or imports. It's also proved that a regular file at
+`--out` is only written after it's been found to be empty or to begin with `BFNT`, unless it's named
+as standard output or standard error. Recognizing those names is only tested. The check doesn't lock
+the file, so it misses what another program writes there during the save itself.
 
 Only tested:
 - Parsing a source, that a valid one is accepted, that compiling doesn't panic, and the message for
   each mistake. Generated fonts are taken from source to subset and compared with a plain model, with
   sizes, offsets, advances and kerning up to their limits. Line endings are tried in generated mixes.
+- The rest of parsing a BDF, its other refusals, its warning, finding it from the source's folder,
+  and that a replaced glyph takes no room and has no limits. Generated BDFs are compared with a plain
+  model, and are cut off at generated places. One of 65,535 letters gives the same file as a source
+  that draws them.
+- That a source with no import gives the file that it gave before there were imports, by the checksums
+  of two fonts.
 - The file's layout. A second reader, written from FORMAT.md in src/firmware.tests, draws from the
   bytes of those fonts, and of ones with the most glyphs, parts and classes.
 - That the built program draws a full font and its subset alike. `render` draws from a subset of its

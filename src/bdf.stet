@@ -13,6 +13,25 @@ pub data Bdf {
 // Each row is hex digits, with at least a bit for each column of the box.
 pub data Letter { line: Int, advance: Advance, bounds: Bounds, rows: List<Text> }
 
+// Whether it has ink at (x, y), counted from the pen on the top row of a line that has `baseline`
+// rows above its baseline.
+pub spec fn Letter.has_ink(self, baseline: Int, x: Int, y: Int) -> Bool {
+  column = x - @bounds.x
+  top = baseline - @bounds.y - @bounds.height
+  0 <= column < @bounds.width and @rows.get(y - top) is some(row) and has_bit(row, column)
+}
+
+// Each digit holds four columns, with the leftmost in its highest bit.
+pub spec fn has_bit(row: Str, column: Int) -> Bool {
+  opaque
+
+  weights = [8, 4, 2, 1]
+  column >= 0
+    and row.bytes.get(column / 4) is some(digit)
+    and digit.to_digit(16) is some(value)
+    and value / weights[column % 4] % 2 == 1
+}
+
 // A DWIDTH line.
 pub data Advance { line: Int, pixels: Int }
 
@@ -25,6 +44,13 @@ pub fn is_bdf(file: [u8]) -> Bool {
 }
 
 pub fn parse(file: [u8]) -> Bdf fails Mistake {
+  // A file that's cut off before its ENDFONT is refused.
+  claim if succeeds {
+    any line in with_plain_endings(file.utf8_lossy()).lines() {
+      line.words().list().first() == "ENDFONT"
+    }
+  }
+
   // Comments and properties needn't be UTF-8, and nothing that's used is outside ASCII.
   text = with_plain_endings(file.utf8_lossy())
   lines = text.lines()

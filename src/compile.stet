@@ -4,12 +4,12 @@ part compile_proofs
 import graph
 import ./bitmap { Bitmap, Point }
 import ./font { Class, Font, Glyph, GlyphId, Kerning, LineHeight, Part, max_classes }
-import ./imports { Imported, line_height, with_imports }
+import ./imports { Imported, imports_are_as_given, line_height, with_imports }
 import ./meaning { glyph_ink }
 import ./source { Definition, Kern, Membership, Mistake, Name, Source }
 import ./source_meaning {
-  applies_to, bottoms_out, drawn_advance, drawn_ink, has_kerning_of, has_letters_of, has_no_loop,
-  is_member, own_advance, position_of,
+  applies_to, bottoms_out, drawn_advance, drawn_ink, has_imports_of, has_kerning_of, has_letters_of,
+  has_no_loop, height_of, is_member, own_advance, position_of,
 }
 
 // The position of each name's definition in the source.
@@ -21,7 +21,8 @@ type Classes { side: Text, named: Map<Text, Class> = Map(), members: Map<Int, Cl
 // `imported` has a font for each of the source's imports, in order.
 pub fn compile(take parsed: Source, imported: [Imported] = []) -> Font fails Mistake {
   require imported.size == parsed.imports.size
-  claim if succeeds { result.height == line_height(old parsed, imported) }
+  claim if succeeds { result.height == height_of(old parsed, imported) }
+  claim if succeeds { has_imports_of(result, old parsed, imported) }
   claim if succeeds {
     has_letters_of(result, with_imports(old parsed, imported).definitions)
   }
@@ -33,7 +34,10 @@ pub fn compile(take parsed: Source, imported: [Imported] = []) -> Font fails Mis
   }
 
   height = line_height(parsed, imported)
-  assemble(with_imports(parsed, imported), height)
+  whole = with_imports(parsed, imported)
+  font = assemble(whole, height)
+  proof imports_are_as_given(font, whole.definitions, old parsed, imported)
+  font
 }
 
 fn assemble(parsed: Source, height: LineHeight) -> Font {
@@ -162,8 +166,9 @@ fn crop(definition: Definition) -> Bitmap {
     for x, pixel in row.bytes {
       invariant every p: Point {
         (any at in pixels { at.0 == p.x and at.1 == p.y })
-          == ((p.y < top + y or (p.y == top + y and p.x < left + x))
-            and definition.has_ink(p.x, p.y))
+          == (definition.has_imported_ink(p.x, p.y)
+            or ((p.y < top + y or (p.y == top + y and p.x < left + x))
+              and definition.has_ink(p.x, p.y)))
       }
 
       if pixel == '#' { pixels.push((left + x, top + y)) }

@@ -84,7 +84,8 @@ fn run(command: Command) -> u8 {
 fn build(file: cli.File, out: Path) {
   // What's saved is the font that the source and its imports describe.
   claim before save(font, _) {
-    last read_inputs(file, _) returned inputs
+    last read_inputs returned inputs
+      and are_read_from(inputs, file, out)
       and identical(font, compile(inputs.source, inputs.imported))
   }
 
@@ -103,7 +104,40 @@ fn build(file: cli.File, out: Path) {
   io.print_error(summary(font, size))
 }
 
+// Whether these are what the file held, and the files that it imports, none of which is `out`.
+spec fn are_read_from(inputs: Inputs, file: cli.File, out: Path) -> Bool {
+  any io.read(path) returned bytes {
+    identical(path, file.path())
+      and if bdf.is_bdf(bytes) {
+        inputs.source == Source { imports: inputs.source.imports }
+          and inputs.imported is [only]
+          and bdf.parse(bytes) returns font
+          and identical(only.font, font)
+      } else {
+        bytes.utf8() is some(text)
+          and parse(text) returns parsed
+          and inputs.source == parsed
+          and inputs.imported.size == inputs.source.imports.size
+          and every at, each in inputs.imported {
+            each.file == name_beside(file, inputs.source.imports[at].file)
+              and is_read_apart(each, out)
+          }
+      }
+  }
+}
+
+spec fn is_read_apart(imported: Imported, out: Path) -> Bool {
+  io.is_same_file(system.any_path(imported.file), out) returned false
+    and any io.read(path) returned bytes {
+      identical(path, system.any_path(imported.file))
+        and bdf.parse(bytes) returns font
+        and identical(imported.font, font)
+    }
+}
+
 fn read_inputs(file: cli.File, out: Path) -> Inputs {
+  claim if succeeds { are_read_from(result, file, out) }
+
   bytes = io.read(file.path())
   if bdf.is_bdf(bytes) {
     only_import = Import { line: 1, file: file.text() }
@@ -126,6 +160,8 @@ fn name_beside(file: cli.File, name: Str) -> Text {
 
 // `line` is the source's.
 fn read_import(name: Str, line: Int, out: Path) -> Imported {
+  claim if succeeds { result.file == name and is_read_apart(result, out) }
+
   // A source may import any file, as its author's own command line could name any.
   path = system.any_path(name)
   bytes = {

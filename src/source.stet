@@ -37,8 +37,11 @@ pub data Definition {
 // ink there.
 pub spec fn Definition.has_ink(self, x: Int, y: Int) -> Bool {
   (left, top) = @offset else (0, 0)
-  (@rows.get(y - top) is some(row) and row.bytes.get(x - left) == '#')
-    or any pixel in @imported_ink { pixel.0 == x and pixel.1 == y }
+  (@rows.get(y - top) is some(row) and row.bytes.get(x - left) == '#') or @has_imported_ink(x, y)
+}
+
+pub spec fn Definition.has_imported_ink(self, x: Int, y: Int) -> Bool {
+  any pixel in @imported_ink { pixel.0 == x and pixel.1 == y }
 }
 
 // A `left` or a `right` line, which adds letters to a kerning class for that side of a pair.

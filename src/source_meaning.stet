@@ -1,7 +1,9 @@
 // What a source says that its letters look like, as README.md describes it. These definitions never
 // run: the compiler is proved to make a font that follows them.
+import ./bdf { Letter }
 import ./bitmap { Point }
 import ./font { Font }
+import ./imports { Imported }
 import ./meaning { advance_of, kerning_of, letter_ink }
 import ./source { Definition, Kern, Membership, Name, Source }
 
@@ -117,5 +119,44 @@ pub spec fn has_kerning_of(font: Font, source: Source) -> Bool {
         if applies_to(source, kern, left, right) { pixels == kern.pixels }
       }) and (pixels == 0 or any kern in source.kerns { applies_to(source, kern, left, right) })
     }
+  }
+}
+
+// Its `baseline`, or else the first import's ascent.
+pub spec fn baseline_of(source: Source, imported: [Imported]) -> Int {
+  source.baseline else imported.first()?.font.ascent else 0
+}
+
+// Its `height`, or else the baseline and the first import's descent.
+pub spec fn height_of(source: Source, imported: [Imported]) -> Int {
+  if source.height is some(height) { return height }
+  baseline_of(source, imported) + (imported.first()?.font.descent else 0)
+}
+
+// Whether neither the source nor any of the first `count` imports has the character.
+pub spec fn is_free(source: Source, imported: [Imported], count: Int, c: Char) -> Bool {
+  position_of(source.definitions, :letter(c)) is none and every at, each in imported {
+    if at < count { not each.font.letters.has(c) }
+  }
+}
+
+// The font has just the letters of the source and its imports. One that the source doesn't define
+// has the ink and the advance that it's given by the first import that has it.
+pub spec fn has_imports_of(font: Font, source: Source, imported: [Imported]) -> Bool {
+  (every c: Char {
+    font.characters.has(c) == not is_free(source, imported, imported.size, c)
+  })
+    and every at, each in imported {
+      every c, letter in each.font.letters {
+        if is_free(source, imported, at, c) {
+          draws_letter(font, c, letter, baseline_of(source, imported))
+        }
+      }
+    }
+}
+
+pub spec fn draws_letter(font: Font, c: Char, letter: Letter, baseline: Int) -> Bool {
+  advance_of(font, c) == letter.advance.pixels and every p: Point {
+    letter_ink(font, c, p.x, p.y) == letter.has_ink(baseline, p.x, p.y)
   }
 }
