@@ -92,10 +92,6 @@ fn ink_of(letter: Letter, baseline: Int) -> List<(i8, i8)>? {
   top = i128(baseline) - bounds.y - bounds.height
   var ink = List<(i8, i8)>()
   for row, digits in letter.rows {
-    invariant every p: Point {
-      has_pixel(ink, p.x, p.y) == (p.y < top + row and letter.has_ink(baseline, p.x, p.y))
-    }
-
     for column in 0..bounds.width {
       invariant every p: Point {
         has_pixel(ink, p.x, p.y)

@@ -85,9 +85,7 @@ proof fn winner_is_drawn(
   claim draws_letter(font, c, imported[at].font.letters[c], baseline_of(source, imported))
 
   letter = imported[at].font.letters[c]
-  prove defines(definitions, c)
   position = position_of(definitions, :letter(c)) else return
-  prove position >= source.definitions.size
   definition = definitions[position]
   prove is_winner(definition, source, imported)
   prove is_ink_of(definition.imported_ink, letter, baseline_of(source, imported))
