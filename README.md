@@ -125,7 +125,8 @@ Try it, and build the BDF by itself, which is the same as a source with only tha
 ......#..............
 ```
 
-- `import FILE` takes one word. Unless it's absolute, it's found from the source's folder.
+- `import FILE` takes one word. Unless it's absolute, it's found from the source's folder. A file that
+  can't be read, or isn't a BDF, is a mistake on that line.
 - A `letter` of yours replaces an imported one, wherever it stands. Among imports, the first that has
   the character wins. `use`, `left` and `right` always mean the winner, so a replacement that uses its
   own character is a loop. A replaced glyph isn't in the font, and is held to no limit.
