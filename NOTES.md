@@ -1,15 +1,18 @@
 # Notes
 
 ## Open questions
-- Should a negative advance be refused even in a glyph that's replaced or skipped? For now it isn't:
-  it counts as one of the limits, so you can mend such a letter without touching the BDF.
-- Should a glyph that's skipped or replaced still have to be well formed? For now it does, since bad
-  rows or a missing line suggest that the whole file is damaged.
+- Should look-alikes that are kerned differently share a glyph? For now they don't, since a glyph has
+  one class a side, and rule 1 keeps the spacing. So Latin A stays apart from Greek Α if only one of
+  them is kerned with a kept letter. Putting both in the class lets them share.
+- Should `subset` crop the bitmaps of a font that another tool wrote? For now it compares them as
+  they're stored, so the same pixels with other blank edges or padding bits aren't shared. Blank edges
+  can change the size of `render`'s picture. `build` never writes either.
 
 ## Rules that must always hold
 1. Every string of mine that the full font can draw looks the same in the subset, pixel for pixel,
    spacing included.
-2. A shape stays whenever a letter that I keep uses it, however indirectly.
+2. A shape stays whenever a letter that I keep uses it, however indirectly. It may be stored as a
+   look-alike.
 3. The subset has nothing that my strings don't need, and its file is never larger than the full one.
 4. A letter that's assembled from itself, directly or through others, is rejected.
 5. What I drew is what the font draws: cropping, renumbering and saving never move a pixel.
@@ -21,6 +24,8 @@
     the full font and in every subset that keeps it.
 11. A BDF that's cut off before the end of its ENDFONT is never built.
 12. A source with no `import` gives the same font, byte for byte, as before there were imports.
+13. Two letters that differ in a pixel, or in their advance, never share a glyph.
+14. Subsetting a subset again, with the same strings, gives the same file, byte for byte.
 
 ## Other rules
 - Text is matched by code point and never normalized, as on a small device. An e followed by U+0301
@@ -32,6 +37,11 @@
   is a character.
 - A subset keeps the kerning between all of its characters, even for pairs that no string has.
 - A letter that's only kept as a part of another is no longer a character of the subset.
+- Look-alike letters share a glyph if each is kerned as the other is with every kept letter, on both
+  sides, whatever their classes are called. A class that's left with no glyph goes, and so do its pairs
+  in the summary. Classes aren't merged otherwise.
+- A part is never kerned, so a glyph that's only kept as a part shares with any look-alike. Parts count
+  as the same even if their own letters are kerned differently, but not if their advances differ.
 - A subset doesn't depend on the order of the strings. With no strings, it's a font with no glyphs.
 - A loop of parts is rejected even if no letter uses it.
 - A name can be defined once, and a pair of classes kerned once. More `left` or `right` lines for a
@@ -50,6 +60,7 @@
 - A `baseline` in a source with no imports does nothing. An ascent that stands in for it isn't held to
   0 to 128. A height that's worked out has to be from 1 to 128, or it's a mistake on the first import's
   line.
+- A glyph that's replaced or skipped may have a negative advance, but has to be well formed.
 - Every BDF needs an ascent and a descent, even if they aren't used. An empty CHARSET_REGISTRY is no
   registry.
 - A BDF may begin with a byte-order mark. Whatever follows its first ENDFONT is ignored. If a keyword
