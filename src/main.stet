@@ -12,7 +12,7 @@ import ./imports { Imported }
 import ./meaning { agrees_with, has_no_idle_class, is_used, keeps_parts_of }
 import ./render { Renderer }
 import ./source { Import, Mistake, Source, parse }
-import ./subset { subset }
+import ./subset { keep_only, subset }
 import ./terminal_art
 import ./usage { Usage, appears_in }
 
@@ -301,7 +301,7 @@ fn draw_lines(font: Font, lines: [List<Char>], is_ascii: Bool) {
 
   claim before Renderer.new(given) { agrees_with(given, font) }
 
-  renderer = Renderer(subset(font, Set.of(lines.flatten())))
+  renderer = Renderer(keep_only(font, Set.of(lines.flatten())))
   io.with_stdout(add => {
     for line in lines {
       image = renderer.draw(line).image

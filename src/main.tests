@@ -718,3 +718,122 @@ test "a BDF in another character set, or with a short row or no end, is refused"
     expect read_file("out") is none
   })
 }
+
+// Each letter's code, advance, box and rows. Cyrillic А has a larger box than the other two A's.
+const three_alphabets: List<(Int, Int, Text, Text)> = [
+  (0x27, 2, "1 2 0 3", "80 80"),
+  (0x2c, 2, "1 2 0 -1", "80 80"),
+  (0x30, 5, "3 5 0 0", "40 A0 A0 A0 40"),
+  (0x41, 4, "3 5 0 0", "40 A0 E0 A0 A0"),
+  (0x4f, 4, "3 5 0 0", "40 A0 A0 A0 40"),
+  (0x52, 4, "3 5 0 0", "C0 A0 C0 A0 A0"),
+  (0x391, 4, "3 5 0 0", "40 A0 E0 A0 A0"),
+  (0x410, 4, "5 6 -1 -1", "20 50 70 50 50 00"),
+  (0x41e, 4, "3 5 0 0", "40 A0 A0 A0 40"),
+]
+
+test "a subset stores a BDF's look-alikes once, and build doesn't" with scenarios {
+  var text = "STARTFONT 2.1\nFONTBOUNDINGBOX 5 6 -1 -1\nCHARS 9\n"
+  for (code, advance, box, rows) in three_alphabets {
+    text.add("STARTCHAR uni{code.hex(4)}\nENCODING {code}\nDWIDTH {advance} 0\nBBX {box}\n")
+    text.add("BITMAP\n{rows.replace(" ", "\n")}\nENDCHAR\n")
+  }
+
+  with_tool(() => {
+    write_file("three.bdf", "{text}ENDFONT\n")
+    write_file("latin.txt", "AO0'R,\n")
+    write_file("others.txt", "ΑАО\n")
+    write_file("two.txt", "ΑАО\nAO\n")
+    whole = "9 characters, 9 glyphs, 0 kerning pairs, 230 bytes\n"
+    cut = "9 characters, 6 glyphs, 0 kerning pairs, 188 bytes\n"
+    expect run_command("build three.bdf -o full.font") == CommandResult { stderr: whole }
+    expect run_command("subset full.font latin.txt others.txt -o small.font")
+      == CommandResult { stderr: "from  {whole}to    {cut}" }
+    expect run_command("render small.font --ascii \"AO0'R,ΑАО\"") == CommandResult {
+      stdout: """
+        .#...#...#...#.##.....#...#...#..
+        #.#.#.#.#.#..#.#.#...#.#.#.#.#.#.
+        ###.#.#.#.#....##....###.###.#.#.
+        #.#.#.#.#.#....#.#...#.#.#.#.#.#.
+        #.#..#...#.....#.#.#.#.#.#.#..#..
+        ...................#.............
+
+        """,
+    }
+
+    expect run_command("subset small.font latin.txt others.txt -o again.font").exit_code == 0
+    expect read_file_bytes("again.font") == read_file_bytes("small.font")
+
+    expect run_command("subset small.font others.txt -o others.font") == CommandResult {
+      stderr: "from  {cut}to    3 characters, 2 glyphs, 0 kerning pairs, 80 bytes\n",
+    }
+
+    expect run_command("missing others.font two.txt")
+      == CommandResult { exit_code: 1, stdout: "U+0041\tA\ttwo.txt:2\nU+004F\tO\ttwo.txt:2\n" }
+  })
+}
+
+const accents_source = """
+  height 6
+  letter U+0020
+    advance 2
+  letter U+00A0
+    advance 2
+  letter e
+    offset 0 2
+    .##.
+    ###.
+    #...
+    .##.
+  letter U+0435 // Cyrillic
+    offset 0 2
+    .##.
+    ###.
+    #...
+    .##.
+  shape dots
+    #.#
+  shape trema
+    #.#
+  letter ë
+    use e
+    use dots
+  letter U+0451 // Cyrillic
+    use U+0435
+    use trema
+  letter é // The same parts, at another offset.
+    use e
+    use dots 1 0
+  letter è // The pixels of ë, drawn whole.
+    #.#.
+    ....
+    .##.
+    ###.
+    #...
+    .##.
+
+  """
+
+test "a subset stores blank and assembled look-alikes once" with scenarios {
+  with_tool(() => {
+    write_file("accents.txt", accents_source)
+    write_file("strings.txt", "eе ëё\u{a0}éè\n")
+    whole = "8 characters, 10 glyphs, 0 kerning pairs, 241 bytes\n"
+    expect run_command("build accents.txt -o full.font") == CommandResult { stderr: whole }
+    expect run_command("subset full.font strings.txt -o small.font") == CommandResult {
+      stderr: "from  {whole}to    8 characters, 6 glyphs, 0 kerning pairs, 182 bytes\n",
+    }
+
+    expect run_command("render small.font --ascii 'eе ëё\u{a0}éè'") == CommandResult {
+      stdout: """
+        ..........#.#.#.#....#.##.#.
+        ............................
+        .##..##....##..##....##..##.
+        ###.###...###.###...###.###.
+        #...#.....#...#.....#...#...
+        .##..##....##..##....##..##.
+
+        """,
+    }
+  })
+}

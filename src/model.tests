@@ -197,15 +197,37 @@ fn Plan.slots_in(self, slot: Int) -> List<Int> {
   @sketches[slot].uses.flat_map(part => @slots_in(part.choice.slot)) + [slot]
 }
 
+// Two slots are look-alikes if these are equal.
+fn Plan.look_of(self, slot: Int) -> Text {
+  sketch = @sketches[slot]
+  ink = moved(sketch.own_ink(), sketch.offset.0, sketch.offset.1).keys().sorted()
+  parts = sketch.uses.map(part => "{@look_of(part.choice.slot)} at {part.dx} {part.dy}")
+  "({@advance_of(slot)} {ink} {parts.join(" ")})"
+}
+
+fn Plan.kern(self, left: Int, right: Int) -> Int {
+  row = @sketches[left].left_class else return 0
+  column = @sketches[right].right_class else return 0
+  @kerns[row][column] else 0
+}
+
+// Each look needs a glyph, and one more for each other way that its letters are kerned.
+fn Plan.fewest_glyphs(self, letters: [Int]) -> Int {
+  var ways = Map<Text, Set<List<(Int, Int)>>>()
+  for slot in Set.of(letters.flat_map(letter => @slots_in(letter))) {
+    edit kernings = ways.get_or_insert(@look_of(slot), Set())
+    if letters.has(slot) {
+      kernings.add(letters.map(other => (@kern(slot, other), @kern(other, slot))))
+    }
+  }
+
+  ways.values().sum(kernings => max(kernings.size, 1))
+}
+
 fn Plan.draw(self, text: [Choice]) -> Picture {
   var ink = Ink(), pen = 0
   for index, choice in text {
-    if index > 0
-        and @sketches[text[index - 1].slot].left_class is some(row)
-        and @sketches[choice.slot].right_class is some(column) {
-      pen += @kerns[row][column] else 0
-    }
-
+    if index > 0 { pen += @kern(text[index - 1].slot, choice.slot) }
     ink.add_all(moved(@ink_of(choice.slot), pen, 0))
     pen += @advance_of(choice.slot)
   }
@@ -264,7 +286,7 @@ test "from source to subset, a font draws what the model does" (rough: Plan, typ
   characters = alphabet.flatten().sorted()
   expect characters.all(character => device.has(character) == text.has(character))
   expect small.lacking(characters) == characters.filter(character => not text.has(character))
-  expect small.glyphs.size == Set.of(drawable.flat_map(choice => plan.slots_in(choice.slot))).size
+  expect small.glyphs.size == plan.fewest_glyphs(drawable.map(choice => choice.slot))
   expect small_file.size <= full_file.size
   expect encode(subset(small, wanted)) == small_file
 }

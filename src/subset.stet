@@ -3,6 +3,7 @@ part subset_proofs
 
 import ./bitmap { Point }
 import ./font { Class, Font, Glyph, GlyphId, Kerning, Part, max_classes }
+import ./look_alikes { share_look_alikes }
 import ./meaning {
   advance_of, agrees_with, can_draw, frame_of, glyph_ink, has_no_idle_class, is_built_alike,
   is_used, keeps_parts_of, kerning_of, letter_area, letter_ink, pen_at, text_ink,
@@ -15,8 +16,28 @@ type NewIds = List<GlyphId?>
 // The classes that are kept, by their old numbers. A class's new number is its position here.
 data KeptClasses { left: List<Class>, right: List<Class> }
 
-// Keeps each wanted character that the font has, with the shapes and the kerning that they need.
+// Keeps the wanted characters, and stores their look-alikes once.
 pub fn subset(full: Font, wanted: Set<Char>) -> Font {
+  claim every c: Char {
+    result.characters.has(c) == (wanted.has(c) and full.characters.has(c))
+  }
+
+  claim agrees_with(result, full)
+  claim keeps_parts_of(result, full)
+  claim every id in 0..result.glyphs.size { is_used(result, id) }
+  claim has_no_idle_class(result)
+  claim never panics
+  claim terminates
+
+  // The first cut leaves only the kerning that could keep look-alikes apart. The second drops their
+  // copies, and any class that only a copy was in.
+  kept = keep_only(full, wanted)
+  shared = share_look_alikes(kept)
+  keep_only(shared, wanted)
+}
+
+// Keeps each wanted character that the font has, with the shapes and the kerning that they need.
+pub fn keep_only(full: Font, wanted: Set<Char>) -> Font {
   claim every c: Char {
     result.characters.has(c) == (wanted.has(c) and full.characters.has(c))
   }

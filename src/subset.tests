@@ -74,3 +74,79 @@ test "a glyph's other characters go" {
 }
 
 test "nothing may be wanted" { expect cut(kerned, "") == compile(parse("height 1")) }
+
+// Checks that the subset is just the font that `needed` builds, and is its own subset.
+fn expect_cut(full: Str, wanted: Str, needed: Str) {
+  small = cut("height 2\n{full}", wanted)
+  expect small == compile(parse("height 2\n{needed}"))
+  expect subset(small, Set.of(wanted.char_list())) == small
+}
+
+test "look-alikes share a glyph, but only the wanted ones are characters" {
+  full = "letter A\n#.\nletter Α\n#.\n..\nletter А\noffset -1 0\n.#."
+  expect_cut(full, "AΑА", "letter A Α А\n#.")
+  expect_cut(full, "А", "letter А\n#.")
+}
+
+test "glyphs that differ in any one way stay apart" {
+  shapes = "shape dot\n#\nshape bar\n##\nshape wide_dot\n#.\n"
+  (one, other) = each(
+    ("#.#", "###"),
+    ("#..", "#..."),
+    ("#..", ".#."),
+    ("#..", "...\n#.."),
+    ("##.", "#..\n#.."),
+    ("advance 1", "advance 2"),
+    ("#", "use dot"),
+    ("use dot", "use dot 1 0"),
+    ("use dot", "use dot 0 1"),
+    ("use dot", "use dot\nuse dot"),
+    ("advance 3\nuse dot", "advance 3\nuse wide_dot"),
+    ("advance 3\nuse dot\nuse bar", "advance 3\nuse bar\nuse dot"),
+  )
+
+  small = cut("height 2\n{shapes}letter a\n{one}\nletter b\n{other}", "ab")
+  expect small.characters['a'] != small.characters['b']
+}
+
+test "letters whose parts are look-alikes share a glyph, however deep those are" {
+  first = "shape dot\n#\nshape moved\nuse dot 1 0\n"
+  second = "shape spot\n#\nshape shifted\nuse spot 1 0\n"
+  expect_cut(
+    "{first}letter a\nuse moved\n{second}letter b\nuse shifted",
+    "ab",
+    "{first}letter a b\nuse moved",
+  )
+}
+
+test "look-alikes stay apart just while a kept letter is kerned with only one of them" {
+  kerning = each("left l A\nright r V\nkern l r -1", "left l V\nright r A\nkern l r -1")
+  full = "letter A\n#\nletter Α\n#\nletter V\n##\n{kerning}"
+  expect_cut(full, "AΑV", full)
+  expect_cut(full, "AΑ", "letter A Α\n#")
+}
+
+test "a shape shares the glyph of a kerned letter, even one that comes after its user" {
+  kerning = "left l o\nright r o\nkern l r 1"
+  expect_cut(
+    "shape ring\n#\nletter å\nuse ring 0 1\nletter o\n#\n{kerning}",
+    "åo",
+    "letter o\n#\nletter å\nuse o 0 1\n{kerning}",
+  )
+}
+
+test "letters share a glyph even if their parts' own letters can't" {
+  bases = "letter e\n#\nletter е\n#\nleft l e\nright r e\nkern l r 1"
+  expect_cut("{bases}\nletter ë\nuse e\nletter ё\nuse е", "eеëё", "{bases}\nletter ë ё\nuse e")
+}
+
+test "look-alikes in different classes share a glyph if the kept letters can't tell them apart" {
+  (side, other) = each(("left", "right"), ("right", "left"))
+  kern = if side == "left" { "kern $ v" } else { "kern v $" }
+  rest = "letter V\n##\n{other} v V\n{side} latin A\n{kern.replace("$", "latin")} -1\n"
+  greek = "{side} greek Α\n{kern.replace("$", "greek")} -1\n"
+  telling = "letter W\n###\n{other} w W\n{kern.replace("$", "greek").replace("v", "w")} -2"
+  full = "letter A\n#\nletter Α\n#\n{rest}{greek}{telling}"
+  expect_cut(full, "AΑV", "letter A Α\n#\n{rest}")
+  expect_cut(full, "AΑVW", full)
+}
