@@ -259,7 +259,56 @@ fn picture_of(font: Font, text: [Char]) -> Picture {
 // A reach of 4 makes letters overlap, 127 takes each number to its limit, and 128 goes just past.
 test "from source to subset, a font draws what the model does" (rough: Plan, typed: Choices) {
   set_time_limit(120s)
-  plan = rough.within(each(4, 127, 128))
+  check_against_model(rough.within(each(4, 127, 128)), typed)
+}
+
+// Leaves so few ways to draw, assemble and kern a letter that most fonts have look-alikes, some
+// that only their kerning keeps apart, and some that just miss. Twin classes are kerned alike.
+fn Plan.crowded(self, has_twin_classes: Bool) -> Plan {
+  var plan = copy self
+  for edit row in plan.kerns {
+    for edit kern in row {
+      kern = if kern is some(pixels) and pixels % 2 != 0 { 1 } else { 0 }
+    }
+  }
+
+  if has_twin_classes {
+    plan.kerns[1] = plan.kerns[0]
+    for edit row in plan.kerns { row[1] = row[0] }
+  }
+
+  for slot in 0..8 {
+    edit sketch = plan.sketches[slot]
+    if has_twin_classes {
+      sketch.left_class = sketch.left_class else slot % 2
+      sketch.right_class = sketch.right_class else slot / 4
+    }
+
+    pattern = sketch.rows?.pattern else 0
+    sketch.rows = Rows { length: 2, thickness: 1, is_tall: false, pattern: pattern % 3 }
+    sketch.offset = (0, 0)
+    sketch.advance = if sketch.advance is some(advance) and advance % 4 == 3 { 3 } else { 2 }
+    if sketch.uses.size == 3 { sketch.uses.clear() }
+    for edit part in sketch.uses { (part.dx, part.dy) = (part.dx % 4 / 3, 0) }
+  }
+
+  plan.within(4)
+}
+
+test "a subset has as few glyphs as its look-alikes allow, and draws the same" (
+  rough: Plan,
+  is_left_out: [Bool; 8],
+) {
+  set_time_limit(120s)
+  slots = List.filled_by(8, slot => slot).filter(slot => not is_left_out[slot])
+  every_pair = slots.flat_map(left => slots.flat_map(right => [left, right]))
+  check_against_model(
+    rough.crowded(each(false, true)),
+    every_pair.map(slot => Choice { slot, alias: 0 }),
+  )
+}
+
+fn check_against_model(plan: Plan, typed: [Choice]) {
   if plan.is_past_a_limit() {
     expect compile(parse(plan.source())) fails _
     return
