@@ -1,6 +1,12 @@
 // Finds the glyphs that look alike, and makes their characters and users all refer to one.
-import ./bitmap { Area, Bitmap }
-import ./font { Font, Glyph, GlyphId, Part }
+part look_alikes_proofs
+
+import ./bitmap { Area, Bitmap, Point }
+import ./font { Font, Glyph, GlyphId, Kerning, Part }
+import ./meaning {
+  advance_of, agrees_with, glyph_ink, is_built_alike, keeps_parts_of, kerning_of, letter_area,
+  letter_ink,
+}
 
 // What look-alikes have in common. Each part is named by the first of its own look-alikes.
 // `bounds` follows from the rest, and is here so that a proof needn't show that.
@@ -12,18 +18,45 @@ data Role { look: GlyphId, row: Int?, column: Int? }
 
 // Every glyph keeps its number, so the copies are still there, but nothing refers to them.
 pub fn share_look_alikes(font: Font) -> Font {
+  claim every c: Char { result.characters.has(c) == font.characters.has(c) }
+  claim agrees_with(result, font)
+  claim keeps_parts_of(result, font)
+
   looks = first_look_alikes(font)
   var shared = with_first_parts(font, looks)
-  firsts = first_equals(roles_in(shared, looks))
-  for character, id in font.characters { shared.assign(character, firsts[id]) }
+  roles = roles_in(shared, looks)
+  firsts = first_equals(roles)
+  spec unassigned = shared
+  for character, id in font.characters {
+    invariant shared.glyphs == unassigned.glyphs and shared.bounds == unassigned.bounds
+    invariant shared.kerning == font.kerning and shared.height == font.height
+    invariant every c: Char {
+      shared.characters.has(c) == (font.characters.has(c) and not _rest.has(c))
+    }
 
+    invariant every c, new_id in shared.characters {
+      font.characters.get(c) is some(old_id) and firsts[old_id] == new_id
+    }
+
+    shared.assign(character, firsts[id])
+  }
+
+  proof letters_stay_alike(font, shared, looks)
+  proof kerning_stays(font, shared, roles)
   shared
 }
 
 // For each glyph, the first one that looks like it. Parts come first, so one pass finds them all.
 fn first_look_alikes(font: Font) -> List<GlyphId> {
+  claim result.size == font.glyphs.size and are_looks_of(font, result)
+
   var looks = List<GlyphId>(), firsts = Map<Look, GlyphId>()
   for id, glyph in font.glyphs {
+    invariant looks.size == id and are_looks_of(font, looks)
+    invariant every look, first in firsts {
+      first < id and looks[first] == first and look.describes(font, first, looks)
+    }
+
     look = Look {
       advance: glyph.advance,
       drawing: glyph.drawing,
@@ -38,11 +71,20 @@ fn first_look_alikes(font: Font) -> List<GlyphId> {
 }
 
 fn first_parts(glyph: Glyph, looks: [GlyphId]) -> List<Part> {
+  proved require every part in glyph.parts { part.glyph < looks.size }
+  claim are_first_parts(result, glyph, looks)
+
   glyph.parts.map(part => Part { ..part, glyph: looks[part.glyph] })
 }
 
 // Copies the glyphs, with each part replaced by the first of its look-alikes.
 fn with_first_parts(font: Font, looks: [GlyphId]) -> Font {
+  proved require looks.size == font.glyphs.size and are_looks_of(font, looks)
+  claim result.height == font.height and result.kerning == font.kerning
+  claim result.characters.is_empty() and result.glyphs.size == font.glyphs.size
+  claim are_copies(font, result, looks)
+  claim every _, id in font.characters { have_same_classes(result.glyphs[id], font.glyphs[id]) }
+
   // That first one has to stay ahead of its users. If it's no letter, it's never kerned, so it
   // takes the classes of a letter that looks like it, which can then share it.
   letters = Set.of(font.characters.values())
@@ -50,6 +92,13 @@ fn with_first_parts(font: Font, looks: [GlyphId]) -> Font {
 
   var copied = Font(font.height, font.kerning)
   for id, glyph in font.glyphs {
+    invariant copied.height == font.height and copied.kerning == font.kerning
+    invariant copied.characters.is_empty() and copied.glyphs.size == id
+    invariant are_copies(font, copied, looks)
+    invariant every done in 0..id {
+      if letters.has(done) { have_same_classes(copied.glyphs[done], font.glyphs[done]) }
+    }
+
     kerned = font.glyphs[if letters.has(id) { id } else { letter_like.get(id) else id }]
     _ = copied.add_checked_glyph(
       Glyph {
@@ -67,6 +116,12 @@ fn with_first_parts(font: Font, looks: [GlyphId]) -> Font {
 }
 
 fn roles_in(font: Font, looks: [GlyphId]) -> List<Role> {
+  proved require looks.size == font.glyphs.size
+  claim result.size == looks.size
+  claim every id, role in result {
+    role.look == looks[id] and role.stands_for(font.glyphs[id], font.kerning)
+  }
+
   table = font.kerning.rows
   rows = first_equals(table)
   columns = first_equals(List.filled_by(font.kerning.column_count, at => table.map(row => row[at])))
@@ -79,8 +134,17 @@ fn roles_in(font: Font, looks: [GlyphId]) -> List<Role> {
 
 // For each item, the position of the first one that's equal to it.
 fn first_equals<T: Key + Copy>(items: [T]) -> List<Int> {
+  claim result.size == items.size
+  claim every at, first in result { 0 <= first <= at and items[first] == items[at] }
+
   var positions = List<Int>(), firsts = Map<T, Int>()
-  for at, item in items { positions.push(firsts.get_or_insert(item, at)) }
+  for at, item in items {
+    invariant positions.size == at
+    invariant every done, first in positions { 0 <= first <= done and items[first] == items[done] }
+    invariant every key, first in firsts { 0 <= first < at and items[first] == key }
+
+    positions.push(firsts.get_or_insert(item, at))
+  }
 
   positions
 }

@@ -9,7 +9,7 @@ import ./compile { compile }
 import ./font { Font }
 import ./font_file
 import ./imports { Imported }
-import ./meaning { agrees_with, has_no_idle_class, is_used, keeps_parts_of }
+import ./meaning { agrees_with, has_no_idle_class, is_used, keeps_parts_of, shares_only_alike }
 import ./render { Renderer }
 import ./source { Import, Mistake, Source, parse }
 import ./subset { keep_only, subset }
@@ -212,6 +212,11 @@ fn cut_down(font_name: cli.File, strings: [cli.File], extra: [cli.AnyText], out:
       small.characters.has(c)
         == (full.font.characters.has(c) and (is_in_files(c) or is_in_arguments(c)))
     }
+  }
+
+  // No two of them that differ in a pixel, or in their advance, share a glyph.
+  claim before save(small, _) {
+    last load(font_name) returned full and shares_only_alike(small, full.font)
   }
 
   // They keep all of their parts.

@@ -111,6 +111,19 @@ pub spec fn agrees_with(small: Font, full: Font) -> Bool {
     }
 }
 
+// Two characters only have one glyph in `small` if they have the same ink and advance in `full`.
+pub spec fn shares_only_alike(small: Font, full: Font) -> Bool {
+  every a, id in small.characters {
+    every b, other_id in small.characters {
+      if id == other_id {
+        advance_of(full, a) == advance_of(full, b) and every p: Point {
+          letter_ink(full, a, p.x, p.y) == letter_ink(full, b, p.x, p.y)
+        }
+      }
+    }
+  }
+}
+
 // Each character of `small` is assembled as it is in `full`, and not just drawn the same.
 pub spec fn keeps_parts_of(small: Font, full: Font) -> Bool {
   every c, id in small.characters {

@@ -6,7 +6,7 @@ import ./font { Class, Font, Glyph, GlyphId, Kerning, Part, max_classes }
 import ./look_alikes { share_look_alikes }
 import ./meaning {
   advance_of, agrees_with, can_draw, frame_of, glyph_ink, has_no_idle_class, is_built_alike,
-  is_used, keeps_parts_of, kerning_of, letter_area, letter_ink, pen_at, text_ink,
+  is_used, keeps_parts_of, kerning_of, letter_area, letter_ink, pen_at, shares_only_alike, text_ink,
 }
 import ./render { Line, Renderer, max_text_size }
 
@@ -23,6 +23,7 @@ pub fn subset(full: Font, wanted: Set<Char>) -> Font {
   }
 
   claim agrees_with(result, full)
+  claim shares_only_alike(result, full)
   claim keeps_parts_of(result, full)
   claim every id in 0..result.glyphs.size { is_used(result, id) }
   claim has_no_idle_class(result)
@@ -33,7 +34,10 @@ pub fn subset(full: Font, wanted: Set<Char>) -> Font {
   // copies, and any class that only a copy was in.
   kept = keep_only(full, wanted)
   shared = share_look_alikes(kept)
-  keep_only(shared, wanted)
+  small = keep_only(shared, wanted)
+  proof changes_add_up(full, kept, shared)
+  proof changes_add_up(full, shared, small)
+  small
 }
 
 // Keeps each wanted character that the font has, with the shapes and the kerning that they need.

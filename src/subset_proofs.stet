@@ -164,3 +164,49 @@ proof fn classes_stay_needed(full: Font, small: Font, is_letter: [Bool], classes
 
   claim has_no_idle_class(small)
 }
+
+// What two steps each preserve, they preserve together.
+proof fn changes_add_up(first: Font, second: Font, third: Font) {
+  require agrees_with(second, first), keeps_parts_of(second, first)
+  require agrees_with(third, second), keeps_parts_of(third, second)
+  claim agrees_with(third, first), keeps_parts_of(third, first)
+
+  prove every c, id in third.characters {
+    is_built_alike(first.glyphs, first.characters[c], third.glyphs, id)
+  } by {
+    built_alike_in_turn(
+      first.glyphs,
+      first.characters[c],
+      second.glyphs,
+      second.characters[c],
+      third.glyphs,
+      id,
+    )
+  }
+}
+
+proof fn built_alike_in_turn(
+  first: [Glyph],
+  a: Int,
+  second: [Glyph],
+  b: Int,
+  third: [Glyph],
+  c: Int,
+) {
+  require is_built_alike(first, a, second, b), is_built_alike(second, b, third, c)
+  claim is_built_alike(first, a, third, c)
+  decreases max(a, 0)
+
+  prove every at, part in first[a].parts {
+    is_built_alike(first, part.glyph, third, third[c].parts[at].glyph)
+  } by {
+    built_alike_in_turn(
+      first,
+      part.glyph,
+      second,
+      second[b].parts[at].glyph,
+      third,
+      third[c].parts[at].glyph,
+    )
+  }
+}
