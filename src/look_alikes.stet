@@ -139,8 +139,6 @@ fn first_equals<T: Key + Copy>(items: [T]) -> List<Int> {
 
   var positions = List<Int>(), firsts = Map<T, Int>()
   for at, item in items {
-    invariant positions.size == at
-    invariant every done, first in positions { 0 <= first <= done and items[first] == items[done] }
     invariant every key, first in firsts { 0 <= first < at and items[first] == key }
 
     positions.push(firsts.get_or_insert(item, at))

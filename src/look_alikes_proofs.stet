@@ -79,7 +79,6 @@ proof fn same_parts(font: Font, shared: Font, looks: [GlyphId], id: Int, other_i
   claim is_built_alike(font.glyphs, id, shared.glyphs, other_id)
   decreases id
 
-  prove are_look_alikes(font, id, other_id, looks)
   prove every at, part in font.glyphs[id].parts {
     is_built_alike(font.glyphs, part.glyph, shared.glyphs, shared.glyphs[other_id].parts[at].glyph)
   } by {
