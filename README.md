@@ -23,7 +23,7 @@ U+00DF	ß	example/de.txt:2
 | Command | What it does |
 |-|-|
 | `build SOURCE -o FONT` | Compiles letters drawn as text, or a BDF, into a font file, which [FORMAT.md](FORMAT.md) describes. |
-| `subset FONT STRINGS... -o FONT` | Keeps the characters in the STRINGS files and in each `--keep TEXT`. It warns of any that the font lacks, but still writes the font and exits with 0. |
+| `subset FONT STRINGS... -o FONT` | Keeps the characters in the STRINGS files and in each `--keep TEXT`, and stores look-alikes once. It warns of any that the font lacks, but still writes the font and exits with 0. |
 | `render FONT [TEXT...]` | Draws each TEXT, or each line of standard input. `--ascii` draws pixels as `#` and `.`. A character that the font lacks is drawn as a box, with a warning. |
 | `missing FONT STRINGS...` | Lists each character that the font lacks, and where it's first used. It exits with 1 if there are any. |
 
@@ -36,6 +36,18 @@ A STRINGS file is UTF-8, with one string on each line. Every command exits with 
 It refuses any other file, one that it can't read, and any of the command's inputs, whether they're
 named directly or through a link. Pipes, terminals, /dev/null and /dev/stdout are written without
 being read.
+
+## Look-alikes
+
+`subset` stores look-alikes, such as Latin A, Greek Α and Cyrillic А, as one glyph. Two letters or
+shapes are look-alikes if they have the same advance, the same pixels of their own in the same places,
+and the same parts in the same order at the same offsets. Parts that are look-alikes count as the
+same, but a letter that's drawn whole is no look-alike of one that's assembled.
+
+- Look-alikes stay apart if they're kerned differently with some kept letter, so that no spacing
+  changes. To let them share, put them in the same classes.
+- The summary counts a shared glyph once, and each of its characters. Keeping А doesn't keep A.
+- `build` stores every glyph that it's given.
 
 ## Drawing a font
 
@@ -161,7 +173,8 @@ Proved of a subset:
 - Any text made of them is drawn with the same pixels, width and frame in both fonts. Making the
   subset and drawing the text always finish without a panic, given enough memory and a line of at
   most 2^40 characters.
-- Each kept letter has all of its parts, however deep, in the same places.
+- Two letters that differ in a pixel, or in their advance, never share a glyph.
+- Each kept letter has all of its parts, however deep, with the same pixels in the same places.
 - Each of its glyphs is a kept character's, or a part of one, however indirectly. Each of its kerning
   classes has a kept character in it, and changes the spacing of some pair.
 
@@ -212,6 +225,9 @@ Only tested:
 - That the built program draws a full font and its subset alike. `render` draws from a subset of its
   own, so both are compared with pixels that test/draw.awk works out from the source, for the example
   and for a font with the most glyphs and classes.
+- That look-alikes share a glyph wherever they can, that other glyphs with the same ink don't, and that
+  subsetting a subset again gives the same file. Generated fonts that are full of look-alikes are
+  compared with the model, and fonts of 65,535 letters are cut under a time limit.
 - That a damaged file is refused, and that a subset's file is never larger than the full font's.
 - Splitting files and arguments into lines, and printing warnings, lists and pixels. These are tried
   on generated input too.
