@@ -168,50 +168,53 @@ properties needn't be UTF-8. Blank lines, and keywords that aren't named here, a
 
 ## What's proved, and what's tested
 
+The proofs about letters cover the work between reading and writing. Parsing a source or a BDF,
+reading a font file correctly, splitting your strings into lines, and printing or writing the result
+are only tested, except where this page says otherwise.
+
 Proved of a subset:
 - It has just those characters of your STRINGS files and `--keep`s that the full font has.
-- Any text made of them is drawn with the same pixels, width and frame in both fonts. Making the
-  subset and drawing the text always finish without a panic, given enough memory and a line of at
-  most 2^40 characters.
+- Any text made of them has the same pixels and width in both fonts, in a picture of the same size.
+- Making it and drawing such a text always finish without a crash, given enough memory and a line of
+  at most 2^40 characters.
 - Two letters that differ in a pixel, or in their advance, never share a glyph.
 - Each kept letter has all of its parts, however deep, with the same pixels in the same places.
-- Each of its glyphs is a kept character's, or a part of one, however indirectly. Each of its kerning
-  classes has a kept character in it, and changes the spacing of some pair.
+- It has no glyph that isn't a kept letter or a part of one, however indirectly.
+- Each of its kerning classes has a kept letter in it, and changes the spacing of some pair.
 
 Proved of lacking characters:
 - `subset` warns of, and `missing` lists, each character of your strings that the font lacks, and no
   other.
 
-Those proofs begin at the lines of each file and each `--keep`. They end at the font that's handed
-over to be saved, and the characters or pixels that are handed over to be printed.
-
-Proved of a source that `build` accepts, once its lines and its imports' have been parsed:
-- The font has just the letters that the source defines or imports. Each of your own has the ink of
-  its rows and of its parts, in place, and the advance that it's given, and each pair has the kerning
-  that it's given, as src/source_meaning.stet defines.
-- Any other letter has exactly the pixels of its hex rows, on the baseline, and its advance, from the
-  first import that has it. By the proofs above, it has them in a subset too.
+Proved of a font that `build` makes (src/source_meaning.stet has the exact rules):
+- It has just the letters that the source defines or imports.
+- Each letter of your own has the pixels of its rows and parts, in place, and the advance that you
+  gave it.
+- Each other letter has the pixels and advance of the first import that has it, on the baseline. It
+  has them in any subset that keeps it too.
+- Each pair of letters has the kerning that you gave it.
 - The line's height is the one that's given, or else the baseline plus the first import's descent.
 - Cropping loses no pixel, moves none, and leaves no blank edge.
 - Nothing in it is assembled from itself, even a shape that no letter uses.
-
-It's also proved that no BDF is built unless one of its lines has ENDFONT for its first word.
+- Each BDF that it comes from has a line whose first word is ENDFONT.
 
 Proved of any font:
 - No glyph is assembled from itself, or has a part that doesn't exist.
 - For text that it can draw, the renderer lights exactly the pixels that src/meaning.stet defines:
   each letter's drawing and parts, placed by the advances and the kerning.
-- No file, however damaged, makes the font reader panic.
+- No file, however damaged, crashes the font reader.
 
-Checked on every run: a font is only saved if its bytes read back as the same font. It's proved that
-no command writes a file without that check, and that `build` and `subset` write only to `--out`,
-after checking that it's none of their inputs or imports. It's also proved that a regular file at
-`--out` is only written after it's been found to be empty or to begin with `BFNT`, unless it's named
-as standard output or standard error. Recognizing those names is only tested. The check doesn't lock
-the file, so it misses what another program writes there during the save itself.
+Proved of saving:
+- `build` and `subset` write only to `--out`, after checking that it's none of their inputs or imports.
+- Before a regular file is replaced, it's checked to be empty or to begin with `BFNT`. Standard output
+  and standard error aren't checked, and recognizing their names is only tested. The file isn't
+  locked, so what another program writes there during the save is lost.
+- Before every save, the font is turned into bytes and read back, and the run stops if it comes back
+  different. So that round trip is checked on every run, and isn't proved. That those same bytes then
+  reach the file is only tested.
 
 Only tested:
-- Parsing a source, that a valid one is accepted, that compiling doesn't panic, and the message for
+- Parsing a source, that a valid one is accepted, that compiling doesn't crash, and the message for
   each mistake. Generated fonts are taken from source to subset and compared with a plain model, with
   sizes, offsets, advances and kerning up to their limits. Line endings are tried in generated mixes.
 - The rest of parsing a BDF, its other refusals, its warning, finding it from the source's folder,
@@ -222,9 +225,9 @@ Only tested:
   of two fonts.
 - The file's layout. A second reader, written from FORMAT.md in src/firmware.tests, draws from the
   bytes of those fonts, and of ones with the most glyphs, parts and classes.
-- That the built program draws a full font and its subset alike. `render` draws from a subset of its
-  own, so both are compared with pixels that test/draw.awk works out from the source, for the example
-  and for a font with the most glyphs and classes.
+- That the built program draws a full font and its subset alike. Both are compared with pixels that
+  test/draw.awk works out from the source, for the example and for a font with the most glyphs and
+  classes.
 - That look-alikes share a glyph wherever they can, that other glyphs with the same ink don't, and that
   subsetting a subset again gives the same file. Generated fonts that are full of look-alikes are
   compared with the model, and fonts of 65,535 letters are cut under a time limit.
