@@ -693,6 +693,17 @@ test "only a BDF needn't be UTF-8" with scenarios {
   })
 }
 
+// `message` begins with the line's number.
+fn expect_bdf_refused(text: Str, message: Str) {
+  with_tool(() => {
+    write_file("bad.bdf", text)
+    write_file("panel.txt", "import bad.bdf\n")
+    expect run_command("build {each("bad.bdf", "panel.txt")} -o out")
+      == failure("bad.bdf:{message}")
+    expect read_file("out") is none
+  })
+}
+
 test "a BDF in another character set, or with a short row or no end, is refused" with scenarios {
   // Its header, and the T.
   lines = tiny_bdf.lines()
@@ -710,12 +721,32 @@ test "a BDF in another character set, or with a short row or no end, is refused"
     ("{start}\n", "24: there's no ENDFONT, so the file may have been cut off"),
   )
 
+  expect_bdf_refused(text, message)
+}
+
+const example_bdf: Str = embed "../example/tiny.bdf"
+
+test "a BDF whose lost lines or merge conflict give a glyph two advances is refused"
+    with scenarios {
+  lines = example_bdf.lines()
+  conflict = "<<<<<<< HEAD\nDWIDTH 4 0\n=======\nDWIDTH 9 0\n>>>>>>> wide\nBBX 3 5"
+  (text, message) = each(
+    ((lines[..16] + lines[20..]).join("\n"), "18: the glyph on line 12 has a second DWIDTH"),
+    (
+      example_bdf.replace("DWIDTH 4 0\nBBX 3 5", conflict),
+      "25: the glyph on line 19 has a second DWIDTH",
+    ),
+  )
+
+  expect_bdf_refused(text, message)
+}
+
+test "a glyph with two boxes is refused even if it's replaced" with scenarios {
   with_tool(() => {
-    write_file("bad.bdf", text)
-    write_file("panel.txt", "import bad.bdf\n")
-    expect run_command("build {each("bad.bdf", "panel.txt")} -o out")
-      == failure("bad.bdf:{message}")
-    expect read_file("out") is none
+    write_file("bad.bdf", example_bdf.replace("BBX 3 5 0 0", "BBX 3 5 0 0\nBBX 3 5 0 0"))
+    write_file("panel.txt", "import bad.bdf\nletter T\n#")
+    expect run_command("build panel.txt -o out")
+      == failure("bad.bdf:24: the glyph on line 19 has a second BBX")
   })
 }
 
