@@ -43,12 +43,46 @@ pub fn is_bdf(file: [u8]) -> Bool {
     and word == "STARTFONT".bytes
 }
 
+spec fn keyword_of(line: Str) -> Str { line.words().list().first() else "" }
+
+// Whether no line in from..to begins with the keyword.
+spec fn is_absent(keyword: Str, lines: [Str], from: Int, to: Int) -> Bool {
+  every at, line in lines {
+    if from <= at < to { keyword_of(line) != keyword }
+  }
+}
+
+// Whether line `at` is in the glyph that begins on line `start`.
+spec fn is_in_glyph(lines: [Str], start: Int, at: Int) -> Bool {
+  0 <= start < at <= lines.size
+    and keyword_of(lines[start]) == "STARTCHAR"
+    and is_absent("ENDCHAR", lines, start, at)
+    and is_absent("ENDFONT", lines, 0, at)
+}
+
+// Whether no glyph has a second code, advance or box in the first `count` lines.
+spec fn repeats_nothing(lines: [Str], count: Int) -> Bool {
+  every at, line in lines {
+    if at < count and keyword_of(line) is "ENCODING" | "DWIDTH" | "BBX" {
+      every start in 0..at {
+        if is_in_glyph(lines, start, at) { is_absent(keyword_of(line), lines, start, at) }
+      }
+    }
+  }
+}
+
 pub fn parse(file: [u8]) -> Bdf fails Mistake {
   // A file that's cut off before its ENDFONT is refused.
   claim if succeeds {
     any line in with_plain_endings(file.utf8_lossy()).lines() {
       line.words().list().first() == "ENDFONT"
     }
+  }
+
+  // No glyph has two codes, advances or boxes.
+  claim if succeeds {
+    all_lines = with_plain_endings(file.utf8_lossy()).lines()
+    repeats_nothing(all_lines, all_lines.size)
   }
 
   // Comments and properties needn't be UTF-8, and nothing that's used is outside ASCII.

@@ -72,11 +72,13 @@ test "a file that's cut off anywhere is refused" {
   expect parse(file).letters.size == 2
 }
 
-// What's said of the sample once `part` has been replaced.
-fn complaint(part: Str, by: Str) -> Text {
-  _ = parse(sample.replace(part, by)) catch mistake { return "{mistake.line}: {mistake.message}" }
+fn verdict_on(file: Str) -> Text {
+  _ = parse(file) catch mistake { return "{mistake.line}: {mistake.message}" }
   "accepted"
 }
+
+// What's said of the sample once `part` has been replaced.
+fn complaint(part: Str, by: Str) -> Text { verdict_on(sample.replace(part, by)) }
 
 test complaint {
   "\"ISO10646\"", "iso10646"                     => "accepted"
@@ -123,4 +125,48 @@ test "only a DWIDTH above the first glyph is the font's" {
   moved = sample.replace("STARTCHAR space", "DWIDTH 9 0\nSTARTCHAR space")
   font = parse(moved.replace("ENCODING 106", each("ENCODING 106", "ENCODING -1")))
   expect font.letters[' '].advance.pixels == 6
+}
+
+table Extra     | text: Str       | can_repeat: Bool {
+  same_code     | "ENCODING 97"   | false
+  no_code       | "ENCODING -1"   | false
+  same_advance  | "DWIDTH 2 0"    | false
+  other_advance | "DWIDTH 9 0"    | false
+  same_box      | "BBX 1 1 0 0"   | false
+  other_box     | "BBX 2 1 1 1"   | false
+  scaled        | "SWIDTH 500 0"  | true
+  vertical      | "DWIDTH1 0 7"   | true
+  comment       | "COMMENT BBX 1" | true
+  marker        | "<<<<<<< HEAD"  | true
+}
+
+// Each line goes anywhere in the glyph, even among its rows.
+type Extras = List<(u8, Extra)> where it.size <= 3
+
+test "a glyph can repeat any line but its code, its advance and its box" (extras: Extras) {
+  var body: List<Text> = [each("ENCODING 97", "ENCODING -1"), "BBX 1 1 0 0", "BITMAP", "80"]
+  if each(false, true) { body.insert(1, "DWIDTH 2 0") }
+  for (place, extra) in extras { body.insert(Int(place) % (body.size + 1), extra.text) }
+
+  // Neither the header's advances nor the other glyphs' lines are this glyph's.
+  file = sample
+    .replace("CHARS 99", "DWIDTH 5 0")
+    .replace("STARTCHAR space", "STARTCHAR a\n{body.join("\n")}\nENDCHAR\nSTARTCHAR space")
+  var seen = Set<Text>()
+  for index, line in body {
+    if Extra.all.any(extra => extra.can_repeat and extra.text == line) { continue }
+    keyword = line.cut(' ').0
+    if seen.has(keyword) {
+      expect verdict_on(file) == "{18 + index}: the glyph on line 17 has a second {keyword}"
+      return
+    }
+
+    seen.add(keyword)
+  }
+
+  letters = parse(file).letters
+  advance = if body.has("DWIDTH 2 0") { 2 } else if body.has("DWIDTH 9 0") { 9 } else { 5 }
+  expect letters[' '].advance.pixels == 5
+  expect letters.get('a')?.advance.pixels
+    == if body.has("ENCODING 97") { some(advance) } else { none }
 }
