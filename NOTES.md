@@ -26,6 +26,7 @@
 12. A source with no `import` gives the same font, byte for byte, as before there were imports.
 13. Two letters that differ in a pixel, or in their advance, never share a glyph.
 14. Subsetting a subset again, with the same strings, gives the same file, byte for byte.
+15. No BDF is built in which a glyph has two codes, advances or boxes.
 
 ## Other rules
 - Text is matched by code point and never normalized, as on a small device. An e followed by U+0301
@@ -64,7 +65,7 @@
 - Every BDF needs an ascent and a descent, even if they aren't used. An empty CHARSET_REGISTRY is no
   registry.
 - A BDF may begin with a byte-order mark. Whatever follows its first ENDFONT is ignored. If a keyword
-  is repeated in the header or in a glyph, the last one counts.
+  is repeated outside the glyphs, the last one counts.
 - A BDF's numbers have to be whole and fit in 64 bits, and a BBX's w and h can't be negative. But an
   ENCODING of any size is only skipped, and a number that isn't used, such as the point size, may have
   a fraction.

@@ -164,7 +164,12 @@ properties needn't be UTF-8. Blank lines, and keywords that aren't named here, a
 - No ascent or descent, no ENDFONT, a malformed number, or one character twice.
 - A glyph with no ENCODING, advance, BBX, BITMAP or ENDCHAR, with too few or too many rows, or with a
   row that isn't hex or has fewer than w bits.
+- A second ENCODING, DWIDTH or BBX in one glyph, even if it says the same, and even if the glyph is
+  skipped or replaced. Ignored keywords may repeat, and in the header, which is what stands above the
+  first glyph, the last one counts.
 - A letter with a negative advance, or past one of the limits above. Ink is measured after cropping.
+
+A BDF that has lost some lines isn't noticed if what remains is well formed.
 
 ## What's proved, and what's tested
 

@@ -90,6 +90,16 @@ pub fn parse(file: [u8]) -> Bdf fails Mistake {
   lines = text.lines()
   var parser = Parser {}
   for index, line in lines {
+    invariant is_absent("ENDFONT", lines, 0, index) and repeats_nothing(lines, index)
+    invariant every start in 0..index {
+      if is_in_glyph(lines, start, index) {
+        parser.glyph is some(glyph)
+          and (glyph.code is not none or is_absent("ENCODING", lines, start, index))
+          and (glyph.advance is not none or is_absent("DWIDTH", lines, start, index))
+          and (glyph.bounds is not none or is_absent("BBX", lines, start, index))
+      }
+    }
+
     words = line.words().list()
     keyword = words.first() else continue
     if keyword == "ENDFONT" { return parser.finish() }
@@ -120,8 +130,8 @@ data Property { line: Int, value: Text }
 // What has been read since a STARTCHAR.
 type OpenGlyph {
   line: Int,
-  advance: Advance?,
   code: Code? = none,
+  advance: Advance? = none,
   bounds: Bounds? = none,
   rows: List<Row>? = none,
 }
@@ -136,7 +146,7 @@ fn Parser.read_line(edit self, line: Int, keyword: Str, operands: [Str]) {
   if edit @glyph is some(glyph) { return glyph.read_line(line, keyword, operands) }
 
   match keyword {
-    "STARTCHAR" => @glyph = OpenGlyph { line, advance: @advance }
+    "STARTCHAR" => @glyph = OpenGlyph { line }
     "BITMAP" => fail Mistake { line, message: "this BITMAP's glyph has no STARTCHAR" }
     "FONT_ASCENT" => @ascent = numbers(line, keyword, operands, 1)[0]
     "FONT_DESCENT" => @descent = numbers(line, keyword, operands, 1)[0]
@@ -174,12 +184,26 @@ fn OpenGlyph.read_line(edit self, line: Int, keyword: Str, operands: [Str]) {
     return
   }
 
+  if @has(keyword) {
+    fail Mistake { line, message: "the glyph on line {@line} has a second {keyword}" }
+  }
+
   match keyword {
     "ENCODING" => @code = read_code(line, operands)
     "DWIDTH" => @advance = read_advance(line, operands)
     "BBX" => @bounds = read_bounds(line, keyword, operands)
     "BITMAP" => @rows = List<Row>()
     else => {}
+  }
+}
+
+// Whether it already has this keyword, of the three that can't be repeated.
+fn OpenGlyph.has(self, keyword: Str) -> Bool {
+  match keyword {
+    "ENCODING" => @code is not none
+    "DWIDTH" => @advance is not none
+    "BBX" => @bounds is not none
+    else => false
   }
 }
 
@@ -190,7 +214,7 @@ fn OpenGlyph.lacks(self, keyword: Str) -> Mistake {
 fn Parser.end_glyph(edit self, line: Int) {
   glyph = @glyph.take() else panic("a glyph is open")
   code = glyph.code else fail glyph.lacks("ENCODING")
-  advance = glyph.advance else fail glyph.lacks("DWIDTH")
+  advance = glyph.advance else @advance else fail glyph.lacks("DWIDTH")
   bounds = glyph.bounds else fail glyph.lacks("BBX")
   rows = glyph.rows else fail glyph.lacks("BITMAP")
 
