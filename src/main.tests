@@ -257,6 +257,17 @@ test "a mistake in the source is named, and leaves the old font alone" with scen
   })
 }
 
+test "a divider below a blank line is refused, and doesn't become ink" with scenarios {
+  with_tool(() => {
+    letters = "height 3\nletter o\n  .#..\n  #.#.\n  .#..\nletter 0\n  use o\n"
+    write_file("panel.txt", "{letters}\n// Accents\n##########\nshape acute\n  .#\n")
+    expect run_command("build panel.txt -o out") == failure(
+      "panel.txt:10: blank line 8 separates this row from `0`, and comments begin with //"
+    )
+    expect read_file("out") is none
+  })
+}
+
 test "a lone CR ends a comment, and a line" with scenarios {
   with_tool(() => {
     write_file("cr.txt", "height 2\nletter a\n#. // top\r##\n")
