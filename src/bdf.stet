@@ -1,7 +1,7 @@
 // Reads a font in the Glyph Bitmap Distribution Format, as README.md describes. It holds no letter
 // to a font's limits, since a letter that's replaced has none.
 import ./characters
-import ./source { Mistake, with_plain_endings }
+import ./source { Mistake, keyword_of, with_plain_endings }
 
 pub data Bdf {
   ascent: Int,
@@ -42,8 +42,6 @@ pub fn is_bdf(file: [u8]) -> Bool {
   (file.strip_prefix("\u{feff}") else file).words().first() is some(word)
     and word == "STARTFONT".bytes
 }
-
-spec fn keyword_of(line: Str) -> Str { line.words().list().first() else "" }
 
 // Whether no line in from..to begins with the keyword.
 spec fn is_absent(keyword: Str, lines: [Str], from: Int, to: Int) -> Bool {

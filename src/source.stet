@@ -64,7 +64,35 @@ pub data Source {
 // Ends each line with an LF, since `lines` doesn't split at a lone CR.
 pub fn with_plain_endings(text: Str) -> Text { text.replace("\r\n", "\n").replace("\r", "\n") }
 
+pub spec fn keyword_of(line: Str) -> Str { line.words().list().first() else "" }
+
+// Whether some blank line above line `at` has no `letter` or `shape` line between it and that one.
+spec fn is_set_off(lines: [Str], at: Int) -> Bool {
+  any blank, line in lines {
+    blank < at
+      and (every byte in line.bytes { byte is ' ' | '\t' })
+      and every between, other in lines {
+        if blank < between < at { keyword_of(other) is not "letter" | "shape" }
+      }
+  }
+}
+
+// Whether no row of pixels in the first `count` lines is set off from its letter or shape.
+spec fn has_no_divider(lines: [Str], count: Int) -> Bool {
+  every at, line in lines {
+    if at < count and (keyword_of(line).starts_with("#") or keyword_of(line).starts_with(".")) {
+      not is_set_off(lines, at)
+    }
+  }
+}
+
 pub fn parse(text: Str) -> Source fails Mistake {
+  // A row that a blank line separates from its letter or shape never becomes ink.
+  claim if succeeds {
+    all_lines = with_plain_endings(text).lines()
+    has_no_divider(all_lines, all_lines.size)
+  }
+
   plain = with_plain_endings(text)
   var source = Source {}
   for index, line in plain.lines() {

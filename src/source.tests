@@ -72,6 +72,43 @@ test "any mix of line endings reads as LF does" (lines: List<(Ending, Content)>)
   if complaint(plain) == "accepted" { expect parse(mixed) == parse(plain) }
 }
 
+table Line | text: Str       | role: Role {
+  empty    | ""              | :blank
+  spaces   | " \t "          | :blank
+  comment  | "  // ##"       | :other
+  part     | "use a"         | :other
+  class    | "left tall a"   | :other
+  row      | "##"            | :row
+  noted    | " .. // letter" | :row
+  letter   | "letter a"      | :heading
+  shape    | "shape a_b"     | :heading
+}
+
+type Role = blank | heading | row | other
+
+test "a row is ink just if no blank line is between it and its letter or shape" (rest: List<Line>) {
+  lines = [Line.shape] + rest
+  text = "{lines.map(line => line.text).join(each("\n", "\r\n", "\r"))}\nheight 1"
+  var row_counts = List<Int>()
+  for at, line in lines {
+    if line.role == :heading { row_counts.push(0) }
+    if line.role != :row { continue }
+
+    heading = try lines[..at].find_last_where(above => above.role == :heading)
+    if lines[..at].find_last_where(above => above.role == :blank) is some(blank)
+        and blank > heading {
+      name = try lines[heading].text.cut(' ').1
+      expect complaint(text)
+        == "{at + 1}: blank line {blank + 1} separates this row from `{name}`, and comments begin with //"
+      return
+    }
+
+    row_counts[row_counts.size - 1] += 1
+  }
+
+  expect parse(text).definitions.map(definition => Int(definition.rows.size)) == row_counts
+}
+
 fn complaint(text: Str) -> Text {
   _ = parse(text) catch mistake { return "{mistake.line}: {mistake.message}" }
   "accepted"
