@@ -23,10 +23,12 @@
 10. Every imported letter has exactly the pixels and advance that its BDF gives, on the baseline, in
     the full font and in every subset that keeps it.
 11. A BDF that's cut off before the end of its ENDFONT is never built.
-12. A source with no `import` gives the same font, byte for byte, as before there were imports.
+12. A source with no `import` that isn't refused gives the same font, byte for byte, as before there
+    were imports.
 13. Two letters that differ in a pixel, or in their advance, never share a glyph.
 14. Subsetting a subset again, with the same strings, gives the same file, byte for byte.
 15. No BDF is built in which a glyph has two codes, advances or boxes.
+16. A row that a blank line separates from its letter or shape never becomes ink.
 
 ## Other rules
 - Text is matched by code point and never normalized, as on a small device. An e followed by U+0301
@@ -48,7 +50,7 @@
 - A name can be defined once, and a pair of classes kerned once. More `left` or `right` lines for a
   class add to it.
 - Rows and `use`, `offset` and `advance` lines belong to the last `letter` or `shape` above them, even
-  after a blank line or any other kind. So a divider of `#`s is a row of pixels.
+  after a `left`, a `kern` or any other such line. A line with a form feed isn't blank.
 - A drawing that ends to the left of its origin has an advance of 0, unless one is given.
 - `render` grows its picture to show ink that's outside the line, and doesn't wrap long lines.
 - `--out` is refused if it's a file that can't be read, even an empty one. It's looked at just before

@@ -85,6 +85,10 @@ same, but a letter that's drawn whole is no look-alike of one that's assembled.
 - A line ends with LF, CR LF or a lone CR, in any mix.
 - Rows begin at the top of the line, and blank edges are cropped away. A glyph may have both rows and
   parts. Its `offset` moves only the rows.
+- A row is refused if there's a blank line anywhere between it and its `letter` or `shape` line. A line
+  of only spaces or tabs is blank, but one with a comment isn't. `use`, `offset` and `advance` may
+  follow a blank line.
+- A divider such as `##########` with no such blank line above it is still a row. Begin it with `//`.
 - With no `advance`, the pen moves to the right edge of the rows, or if there are none, as far as
   for the first part.
 - A letter can be in one left class and one right class. It doesn't take its parts' classes.

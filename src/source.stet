@@ -66,14 +66,16 @@ pub fn with_plain_endings(text: Str) -> Text { text.replace("\r\n", "\n").replac
 
 pub spec fn keyword_of(line: Str) -> Str { line.words().list().first() else "" }
 
+spec fn is_blank(line: Str) -> Bool {
+  every byte in line.bytes { byte is ' ' | '\t' }
+}
+
 // Whether some blank line above line `at` has no `letter` or `shape` line between it and that one.
 spec fn is_set_off(lines: [Str], at: Int) -> Bool {
   any blank, line in lines {
-    blank < at
-      and (every byte in line.bytes { byte is ' ' | '\t' })
-      and every between, other in lines {
-        if blank < between < at { keyword_of(other) is not "letter" | "shape" }
-      }
+    blank < at and is_blank(line) and every between, other in lines {
+      if blank < between < at { keyword_of(other) is not "letter" | "shape" }
+    }
   }
 }
 
@@ -94,12 +96,23 @@ pub fn parse(text: Str) -> Source fails Mistake {
   }
 
   plain = with_plain_endings(text)
-  var source = Source {}
-  for index, line in plain.lines() {
+  lines = plain.lines()
+  var source = Source {}, last_blank: Int? = none
+  for index, line in lines {
+    invariant has_no_divider(lines, index)
+    invariant every at in 0..index {
+      if is_blank(lines[at]) { last_blank is some(blank) and at < blank }
+    }
+
+    invariant if source.definitions.last() is some(definition) {
+      1 <= definition.line <= index and keyword_of(lines[definition.line - 1]) is "letter" | "shape"
+    }
+
+    if line.bytes.all(byte => byte is ' ' | '\t') { last_blank = index + 1 }
     words = line.words().list()
     comment = words.find_where(word => word.starts_with("//")) else words.size
     if comment == 0 { continue }
-    source.read_line(index + 1, words[0], words[1..comment])
+    source.read_line(index + 1, words[0], words[1..comment], last_blank)
   }
 
   if source.height is none and source.imports.is_empty() {
@@ -109,7 +122,7 @@ pub fn parse(text: Str) -> Source fails Mistake {
   source
 }
 
-fn Source.read_line(edit self, line: Int, keyword: Str, operands: [Str]) {
+fn Source.read_line(edit self, line: Int, keyword: Str, operands: [Str], last_blank: Int?) {
   match keyword {
     "height" => {
       [rows] = operands else fail expected(line, "height ROWS")
@@ -168,11 +181,11 @@ fn Source.read_line(edit self, line: Int, keyword: Str, operands: [Str]) {
         operands else fail expected(line, "kern LEFT RIGHT PIXELS")
       @kerns.push(Kern { line, left_class, right_class, pixels: distance(line, pixels) })
     }
-    else => @read_row(line, keyword, operands)
+    else => @read_row(line, keyword, operands, last_blank)
   }
 }
 
-fn Source.read_row(edit self, line: Int, row: Str, rest: [Str]) {
+fn Source.read_row(edit self, line: Int, row: Str, rest: [Str], last_blank: Int?) {
   if not row.starts_with("#") and not row.starts_with(".") {
     fail Mistake { line, message: "`{row}` isn't a keyword or a row of pixels" }
   }
@@ -182,6 +195,12 @@ fn Source.read_row(edit self, line: Int, row: Str, rest: [Str]) {
   }
 
   edit definition = @definitions.last() else fail stray(line)
+  if last_blank is some(blank) and blank > definition.line {
+    name = definition.names[0]
+    message = "blank line {blank} separates this row from `{name}`, and comments begin with //"
+    fail Mistake { line, message }
+  }
+
   if definition.rows.first() is some(first) and first.size != row.size {
     fail Mistake { line, message: "this row is {row.size} wide, but the first is {first.size}" }
   }

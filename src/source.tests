@@ -109,6 +109,11 @@ test "a row is ink just if no blank line is between it and its letter or shape" 
   expect parse(text).definitions.map(definition => Int(definition.rows.size)) == row_counts
 }
 
+test "only rows have to come before a blank line" {
+  spaced = parse("height 1\nletter a\n#\n\nuse b\n\noffset 1 2\n\nadvance 3").definitions[0]
+  expect spaced.parts.size == 1 and spaced.offset == (1, 2) and spaced.advance == 3
+}
+
 fn complaint(text: Str) -> Text {
   _ = parse(text) catch mistake { return "{mistake.line}: {mistake.message}" }
   "accepted"
@@ -150,6 +155,9 @@ test complaint {
   "letter a\nuse b 0 -128"           => "2: `-128` isn't a whole number from -127 to 127"
   "letter a\nuse U+D800"             => "2: `U+D800` isn't one character, or a code such as U+00E9"
   "letter a\n##\n#"                  => "3: this row is 1 wide, but the first is 2"
+  "letter a\n##\n\n#####"            => "4: blank line 3 separates this row from `a`, and comments begin with //"
+  "height 1\n\n#####"                => "3: this belongs below a `letter` or a `shape` line"
+  "height 1\nletter a\n\u{c}\n#"     => "accepted"
   "letter a\n#x"                     => "2: a row of pixels has only # and ., and a comment begins with //"
   "letter a\n# #"                    => "2: a row of pixels has only # and ., and a comment begins with //"
 }
