@@ -761,6 +761,31 @@ test "a glyph with two boxes is refused even if it's replaced" with scenarios {
   })
 }
 
+test "a BDF whose FONT line alone names another character set is refused" with scenarios {
+  russian = """
+    STARTFONT 2.1
+    FONT -Misc-Tiny Sans-Medium-R-Normal--7-70-75-75-P-30-KOI8-R
+    SIZE 7 75 75
+    FONTBOUNDINGBOX 3 3 0 0
+    CHARS 1
+    STARTCHAR afii10036
+    ENCODING 244
+    DWIDTH 4 0
+    BBX 3 3 0 0
+    BITMAP
+    E0
+    40
+    40
+    ENDCHAR
+    ENDFONT
+
+    """
+  expect_bdf_refused(
+    russian,
+    "2: the FONT line's character set is KOI8-R, and only ISO10646 and ISO8859-1 are Unicode",
+  )
+}
+
 // Each letter's code, advance, box and rows. Cyrillic А has a larger box than the other two A's.
 const three_alphabets: List<(Int, Int, Text, Text)> = [
   (0x27, 2, "1 2 0 3", "80 80"),
