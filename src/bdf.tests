@@ -170,3 +170,63 @@ test "a glyph can repeat any line but its code, its advance and its box" (extras
   expect letters.get('a')?.advance.pixels
     == if body.has("ENCODING 97") { some(advance) } else { none }
 }
+
+// A font of one glyph, kept or skipped. `header` begins on line 3.
+fn with_header(header: [Text], below_glyph: [Text]) -> Text {
+  glyph = "STARTCHAR a\nENCODING {each(97, -1)}\nDWIDTH 1 0\nBBX 0 0 0 0\nBITMAP\nENDCHAR"
+  start: List<Text> = ["STARTFONT 2.1", "FONTBOUNDINGBOX 1 1 0 0"]
+  (start + header + [glyph] + below_glyph + ["ENDFONT"]).join("\n")
+}
+
+table Charset | registry: Str   | encoding: Str | is_accepted: Bool {
+  unicode     | "ISO10646"      | "1"           | true
+  any_plane   | "iso10646"      | ""            | true
+  latin_1     | "Iso8859"       | "1"           | true
+  unnamed     | ""              | "R"           | true
+  latin_9     | "ISO8859"       | "15"          | false
+  russian     | "KOI8"          | "R"           | false
+  spaced      | "Font Specific" | "1"           | false
+}
+
+// What stands before the last two fields of a FONT line, and the dashes that the line then has.
+table Family | text: Str                                     | dashes: Int {
+  plain      | "-Misc-Tiny-Medium-R-Normal--7-70-75-75-P-30" | 14
+  spaced     | " -Misc-Tiny  Sans-Medium-R-Semi Condensed--7-70-75-75-P-30" | 14
+  bare       | "x-----------"                                | 13
+  empty      | "------------"                                | 14
+  hyphened   | "-Misc-Tiny-Sans-Medium-R-Normal--7-70-75-75-P-30" | 15
+  short      | "tiny"                                        | 2
+}
+
+data FontName { family: Family, charset: Charset, is_quoted: Bool }
+type FontNames = List<FontName> where it.size <= 2
+
+fn FontName.line(self) -> Text {
+  name = "{@family.text}-{@charset.registry}-{@charset.encoding}"
+  if @is_quoted { "FONT \"{name}\"" } else { "FONT {name}" }
+}
+
+test "a font is refused just if the set that it names isn't Unicode" (
+  names: FontNames,
+  stray_names: FontNames,
+  properties: Charset?,
+) {
+  var header = names.map(name => name.line())
+  if properties is some(charset) {
+    header.push("CHARSET_REGISTRY \"{charset.registry}\"")
+    header.push("CHARSET_ENCODING \"{charset.encoding}\"")
+  }
+
+  verdict = verdict_on(with_header(header, stray_names.map(name => name.line())))
+  (charset, place) = if properties is some(given) and given != :unnamed {
+    (given, "{names.size + 3}: the")
+  } else if names.last() is some(name) and name.family.dashes == 14 {
+    (name.charset, "{names.size + 2}: the FONT line's")
+  } else {
+    (Charset.unicode, "")
+  }
+
+  set = "{charset.registry}-{charset.encoding}"
+  refusal = "{place} character set is {set}, and only ISO10646 and ISO8859-1 are Unicode"
+  expect verdict == if charset.is_accepted { "accepted" } else { refusal }
+}
