@@ -64,8 +64,9 @@
   0 to 128. A height that's worked out has to be from 1 to 128, or it's a mistake on the first import's
   line.
 - A glyph that's replaced or skipped may have a negative advance, but has to be well formed.
-- Every BDF needs an ascent and a descent, even if they aren't used. An empty CHARSET_REGISTRY is no
-  registry.
+- Every BDF needs an ascent and a descent, even if they aren't used.
+- A FONT line is read as a property is, so its quotes, and spaces around a field, don't count. If its
+  registry field is empty, the font is taken for Unicode.
 - A BDF may begin with a byte-order mark. Whatever follows its first ENDFONT is ignored. If a keyword
   is repeated outside the glyphs, the last one counts.
 - A BDF's numbers have to be whole and fit in 64 bits, and a BBX's w and h can't be negative. But an

@@ -162,15 +162,22 @@ properties needn't be UTF-8. Blank lines, and keywords that aren't named here, a
   bits past w are ignored. The left column is x pixels right of the pen, and the top row is the line's
   row baseline - y - h, counting from 0.
 
+A BDF's header is what stands above its first glyph. Its character set is found like this:
+- A CHARSET_REGISTRY that isn't empty always decides, with CHARSET_ENCODING. So adding one overrules a
+  wrong name on the FONT line.
+- Otherwise, if the header's FONT line has exactly 14 dashes, its last two fields stand for the
+  registry and the encoding, as in `-Misc-Tiny Sans-Medium-R-Normal--7-70-75-75-P-30-KOI8-R`. The name
+  may contain spaces. They're judged in the same way, and a refusal names the set and the FONT line.
+- With any other FONT line, or none, the font is taken for Unicode.
+
 `build` writes nothing, and names the BDF and the line, for:
-- A character set other than ISO10646 or ISO8859-1. A font with no CHARSET_REGISTRY is accepted.
+- A character set other than ISO10646 or ISO8859-1.
 - A gray font, whose SIZE has a fourth number other than 1.
 - No ascent or descent, no ENDFONT, a malformed number, or one character twice.
 - A glyph with no ENCODING, advance, BBX, BITMAP or ENDCHAR, with too few or too many rows, or with a
   row that isn't hex or has fewer than w bits.
 - A second ENCODING, DWIDTH or BBX in one glyph, even if it says the same, and even if the glyph is
-  skipped or replaced. Ignored keywords may repeat, and in the header, which is what stands above the
-  first glyph, the last one counts.
+  skipped or replaced. Ignored keywords may repeat, and in the header the last one counts.
 - A letter with a negative advance, or past one of the limits above. Ink is measured after cropping.
 
 A BDF that has lost some lines isn't noticed if what remains is well formed.

@@ -116,6 +116,7 @@ type Parser {
   box_ascent: Int? = none,
   box_descent: Int? = none,
   advance: Advance? = none,
+  name: Property? = none,
   registry: Property? = none,
   encoding: Property? = none,
   glyph: OpenGlyph? = none,
@@ -153,18 +154,22 @@ fn Parser.read_line(edit self, line: Int, keyword: Str, operands: [Str]) {
       @box_ascent = box.height.checked_add(box.y) else fail too_large(line, "h + y")
       @box_descent = Int(0).checked_sub(box.y) else fail too_large(line, "-y")
     }
-    "DWIDTH" if @letters.is_empty() and @skipped_count == 0 =>
-      @advance = read_advance(line, operands)
+    "DWIDTH" if @is_in_header() => @advance = read_advance(line, operands)
     "SIZE" => {
       expect_numbers(line, operands)
       if operands.get(3) is some(depth) and whole_number(line, depth) != 1 {
         fail Mistake { line, message: "this is a gray font, with {depth} bits for each pixel" }
       }
     }
+    "FONT" if @is_in_header() => @name = read_property(line, operands)
     "CHARSET_REGISTRY" => @registry = read_property(line, operands)
     "CHARSET_ENCODING" => @encoding = read_property(line, operands)
     else => {}
   }
+}
+
+fn Parser.is_in_header(self) -> Bool {
+  @glyph is none and @letters.is_empty() and @skipped_count == 0
 }
 
 fn OpenGlyph.read_line(edit self, line: Int, keyword: Str, operands: [Str]) {
@@ -248,10 +253,11 @@ fn Parser.end_glyph(edit self, line: Int) {
 
 fn Parser.finish(take self) -> Bdf {
   if @glyph is some(glyph) { fail glyph.lacks("ENDCHAR") }
-  if @registry is some(registry) and not is_unicode(registry.value, @encoding?.value else "") {
-    name = if @encoding is some(part) { "{registry.value}-{part.value}" } else { registry.value }
-    message = "the character set is {name}, and only ISO10646 and ISO8859-1 are Unicode"
-    fail Mistake { line: registry.line, message }
+  if @registry is some(registry) and not registry.value.is_empty() {
+    expect_unicode(registry.line, "character set", registry.value, @encoding?.value)
+  } else if @name is some(name) and name.value.count("-") == 14 {
+    fields = name.value.split('-').list()
+    expect_unicode(name.line, "FONT line's character set", fields[13].trim(), fields[14].trim())
   }
 
   Bdf {
@@ -260,6 +266,13 @@ fn Parser.finish(take self) -> Bdf {
     letters: take @letters,
     skipped_count: @skipped_count,
   }
+}
+
+fn expect_unicode(line: Int, subject: Str, registry: Str, encoding: Str?) {
+  if is_unicode(registry, encoding else "") { return }
+  name = if encoding is some(part) { "{registry}-{part}" } else { "{registry}" }
+  message = "the {subject} is {name}, and only ISO10646 and ISO8859-1 are Unicode"
+  fail Mistake { line, message }
 }
 
 fn is_unicode(registry: Str, encoding: Str) -> Bool {

@@ -230,3 +230,10 @@ test "a font is refused just if the set that it names isn't Unicode" (
   refusal = "{place} character set is {set}, and only ISO10646 and ISO8859-1 are Unicode"
   expect verdict == if charset.is_accepted { "accepted" } else { refusal }
 }
+
+test "a FONT line stands for the encoding too, and never for the encoding alone" {
+  latin = "FONT -Misc-Tiny-Medium-R-Normal--7-70-75-75-P-30-ISO8859-1"
+  expect verdict_on(with_header([latin, "CHARSET_ENCODING \"5\""], [])) == "accepted"
+  expect verdict_on(with_header([latin, "CHARSET_REGISTRY \"ISO8859\""], []))
+    == "4: the character set is ISO8859, and only ISO10646 and ISO8859-1 are Unicode"
+}
