@@ -786,6 +786,30 @@ test "a BDF whose FONT line alone names another character set is refused" with s
   )
 }
 
+test "two BDFs in one file are refused, even if the first lacks its end" with scenarios {
+  second = """
+    STARTFONT 2.1
+    FONTBOUNDINGBOX 3 7 0 0
+    CHARS 1
+    STARTCHAR L
+    ENCODING 76
+    DWIDTH 4 0
+    BBX 3 3 0 0
+    BITMAP
+    80
+    80
+    E0
+    ENDCHAR
+    ENDFONT
+
+    """
+  (lost, line) = each(("", 56), ("\n", 55), ("ENDFONT\n", 55))
+  expect_bdf_refused(
+    "{example_bdf.trim_suffix(lost)}{second}",
+    "{line}: a second font begins here, so import each font from its own file",
+  )
+}
+
 // Each letter's code, advance, box and rows. Cyrillic А has a larger box than the other two A's.
 const three_alphabets: List<(Int, Int, Text, Text)> = [
   (0x27, 2, "1 2 0 3", "80 80"),
