@@ -69,6 +69,15 @@ spec fn repeats_nothing(lines: [Str], count: Int) -> Bool {
   }
 }
 
+// Whether at most one font begins in the first `count` lines.
+spec fn has_one_start(lines: [Str], count: Int) -> Bool {
+  every at, line in lines {
+    if at < count and keyword_of(line).ends_with("STARTFONT") {
+      every above in 0..at { not keyword_of(lines[above]).ends_with("STARTFONT") }
+    }
+  }
+}
+
 pub fn parse(file: [u8]) -> Bdf fails Mistake {
   // A file that's cut off before its ENDFONT is refused.
   claim if succeeds {
@@ -77,10 +86,10 @@ pub fn parse(file: [u8]) -> Bdf fails Mistake {
     }
   }
 
-  // No glyph has two codes, advances or boxes.
+  // No glyph has two codes, advances or boxes, and no second font begins, even below ENDFONT.
   claim if succeeds {
     all_lines = with_plain_endings(file.utf8_lossy()).lines()
-    repeats_nothing(all_lines, all_lines.size)
+    repeats_nothing(all_lines, all_lines.size) and has_one_start(all_lines, all_lines.size)
   }
 
   // Comments and properties needn't be UTF-8, and nothing that's used is outside ASCII.

@@ -237,3 +237,26 @@ test "a FONT line stands for the encoding too, and never for the encoding alone"
   expect verdict_on(with_header([latin, "CHARSET_REGISTRY \"ISO8859\""], []))
     == "4: the character set is ISO8859, and only ISO10646 and ISO8859-1 are Unicode"
 }
+
+// The first font ends after any line, or anywhere in a line's first word.
+test "a second font is refused wherever it begins" {
+  ending = each("\n", "\r\n", "\r")
+  first = "{each("", "\u{feff}", "\n ")}{sample}\n\nNotes follow.\nENDFONT\n"
+  second = "{each("", "\u{feff}")}{sample}"
+  lines = first.split('\n').list()
+  opening = try lines.find_where(line => line.contains("STARTFONT"))
+  for at in opening + 1..lines.size {
+    for kept in 0..=lines[at].cut(' ').0.size {
+      file = "{lines[..at].join(ending)}{ending}{lines[at][..kept]}{second}"
+      expect verdict_on(file)
+        == "{at + 1}: a second font begins here, so import each font from its own file"
+    }
+  }
+}
+
+test "other text about STARTFONT, or below ENDFONT, changes nothing" {
+  line = each("COMMENT STARTFONT", "STARTFONTS 2", "startfont 2.1")
+  expect parse(sample.replace("CHARS 99", line)) == parse(sample)
+  expect parse("{sample}\n{line}\nFONT_ASCENT 9\nBITMAP\n{sample.trim_prefix("STARTFONT")}")
+    == parse(sample)
+}
