@@ -27,7 +27,7 @@
     were imports.
 13. Two letters that differ in a pixel, or in their advance, never share a glyph.
 14. Subsetting a subset again, with the same strings, gives the same file, byte for byte.
-15. No BDF is built in which a glyph has two codes, advances or boxes.
+15. No BDF is built in which a glyph has two codes, advances or boxes, or a second font begins.
 16. A row that a blank line separates from its letter or shape never becomes ink.
 
 ## Other rules
@@ -67,8 +67,8 @@
 - Every BDF needs an ascent and a descent, even if they aren't used.
 - A FONT line is read as a property is, so its quotes, and spaces around a field, don't count. If its
   registry field is empty, the font is taken for Unicode.
-- A BDF may begin with a byte-order mark. Whatever follows its first ENDFONT is ignored. If a keyword
-  is repeated outside the glyphs, the last one counts.
+- A BDF may begin with a byte-order mark. If a keyword is repeated outside the glyphs, the last one
+  counts.
 - A BDF's numbers have to be whole and fit in 64 bits, and a BBX's w and h can't be negative. But an
   ENCODING of any size is only skipped, and a number that isn't used, such as the point size, may have
   a fraction.

@@ -178,6 +178,9 @@ A BDF's header is what stands above its first glyph. Its character set is found 
   row that isn't hex or has fewer than w bits.
 - A second ENCODING, DWIDTH or BBX in one glyph, even if it says the same, and even if the glyph is
   skipped or replaced. Ignored keywords may repeat, and in the header the last one counts.
+- A second font in the file. That's any line after the opening STARTFONT whose first word ends in
+  `STARTFONT`, such as `ENDFONTSTARTFONT`, even below ENDFONT. Import each font from its own file.
+  Other text after ENDFONT is ignored.
 - A letter with a negative advance, or past one of the limits above. Ink is measured after cropping.
 
 A BDF that has lost some lines isn't noticed if what remains is well formed.

@@ -95,9 +95,11 @@ pub fn parse(file: [u8]) -> Bdf fails Mistake {
   // Comments and properties needn't be UTF-8, and nothing that's used is outside ASCII.
   text = with_plain_endings(file.utf8_lossy())
   lines = text.lines()
-  var parser = Parser {}
+  var parser = Parser {}, has_begun = false, has_ended = false
   for index, line in lines {
-    invariant is_absent("ENDFONT", lines, 0, index) and repeats_nothing(lines, index)
+    invariant has_begun == any at in 0..index { keyword_of(lines[at]).ends_with("STARTFONT") }
+    invariant has_ended == not is_absent("ENDFONT", lines, 0, index)
+    invariant repeats_nothing(lines, index) and has_one_start(lines, index)
     invariant every start in 0..index {
       if is_in_glyph(lines, start, index) {
         parser.glyph is some(glyph)
@@ -109,10 +111,19 @@ pub fn parse(file: [u8]) -> Bdf fails Mistake {
 
     words = line.words().list()
     keyword = words.first() else continue
-    if keyword == "ENDFONT" { return parser.finish() }
-    parser.read_line(index + 1, keyword, words[1..])
+
+    // If the first font lacks its last line ending, the second begins in the middle of a word.
+    if keyword.ends_with("STARTFONT") {
+      message = "a second font begins here, so import each font from its own file"
+      if has_begun { fail Mistake { line: index + 1, message } }
+      has_begun = true
+    }
+
+    if keyword == "ENDFONT" { has_ended = true }
+    if not has_ended { parser.read_line(index + 1, keyword, words[1..]) }
   }
 
+  if has_ended { return parser.finish() }
   fail Mistake {
     line: lines.size,
     message: "there's no ENDFONT, so the file may have been cut off",
