@@ -810,6 +810,28 @@ test "two BDFs in one file are refused, even if the first lacks its end" with sc
   )
 }
 
+test "a BDF that only BITS_PER_PIXEL calls gray is refused" with scenarios {
+  gray = """
+    STARTFONT 2.1
+    SIZE 7 75 75
+    FONTBOUNDINGBOX 3 3 0 0
+    BITS_PER_PIXEL 4
+    CHARS 1
+    STARTCHAR T
+    ENCODING 84
+    DWIDTH 4 0
+    BBX 3 3 0 0
+    BITMAP
+    FFF0
+    0F00
+    0F00
+    ENDCHAR
+    ENDFONT
+
+    """
+  expect_bdf_refused(gray, "4: this is a gray font, since its BITS_PER_PIXEL isn't 1")
+}
+
 // Each letter's code, advance, box and rows. Cyrillic А has a larger box than the other two A's.
 const three_alphabets: List<(Int, Int, Text, Text)> = [
   (0x27, 2, "1 2 0 3", "80 80"),
