@@ -260,3 +260,35 @@ test "other text about STARTFONT, or below ENDFONT, changes nothing" {
   expect parse("{sample}\n{line}\nFONT_ASCENT 9\nBITMAP\n{sample.trim_prefix("STARTFONT")}")
     == parse(sample)
 }
+
+// A line that says how many bits a pixel has.
+type Depth = size(Bits?) | property(Bits)
+type Bits = Int where -1 <= it <= 8
+type Depths = List<Depth> where it.size <= 3
+
+fn Depth.line(self) -> Text {
+  match self {
+    :size(none) => "SIZE 7 75 75"
+    :size(some(bits)) => "SIZE 7 75 75 {bits}"
+    :property(bits) => "BITS_PER_PIXEL {bits}"
+  }
+}
+
+test "a font is refused on the first line of its header that calls it gray" (
+  header: Depths,
+  stray: Bits,
+) {
+  file = with_header(header.map(depth => depth.line()), [Depth.property(stray).line()])
+  for at, depth in header {
+    reason = match depth {
+      :size(some(bits)) if bits != 1 => "with {bits} bits for each pixel"
+      :property(bits) if bits != 1 => "since its BITS_PER_PIXEL isn't 1"
+      else => continue
+    }
+
+    expect verdict_on(file) == "{at + 3}: this is a gray font, {reason}"
+    return
+  }
+
+  expect verdict_on(file) == "accepted"
+}
