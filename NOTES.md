@@ -65,8 +65,9 @@
   line.
 - A glyph that's replaced or skipped may have a negative advance, but has to be well formed.
 - Every BDF needs an ascent and a descent, even if they aren't used.
-- A FONT line is read as a property is, so its quotes, and spaces around a field, don't count. If its
-  registry field is empty, the font is taken for Unicode.
+- FONT and BITS_PER_PIXEL are ignored below the header. They're read as properties are, so quotes, and
+  spaces around a field, don't count. A FONT line whose registry field is empty is taken for Unicode,
+  and a BITS_PER_PIXEL that's no whole number for gray.
 - A BDF may begin with a byte-order mark. If a keyword is repeated outside the glyphs, the last one
   counts.
 - A BDF's numbers have to be whole and fit in 64 bits, and a BBX's w and h can't be negative. But an

@@ -172,7 +172,8 @@ A BDF's header is what stands above its first glyph. Its character set is found 
 
 `build` writes nothing, and names the BDF and the line, for:
 - A character set other than ISO10646 or ISO8859-1.
-- A gray font, whose SIZE has a fourth number other than 1.
+- A gray font, whose SIZE has a fourth number other than 1, or whose header has a BITS_PER_PIXEL other
+  than 1. One such line is enough, whatever the others say.
 - No ascent or descent, no ENDFONT, a malformed number, or one character twice.
 - A glyph with no ENCODING, advance, BBX, BITMAP or ENDCHAR, with too few or too many rows, or with a
   row that isn't hex or has fewer than w bits.

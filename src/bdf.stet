@@ -181,6 +181,11 @@ fn Parser.read_line(edit self, line: Int, keyword: Str, operands: [Str]) {
         fail Mistake { line, message: "this is a gray font, with {depth} bits for each pixel" }
       }
     }
+    "BITS_PER_PIXEL"
+      if @is_in_header() and read_property(line, operands).value.to_int() != 1 => fail Mistake {
+        line,
+        message: "this is a gray font, since its BITS_PER_PIXEL isn't 1",
+      }
     "FONT" if @is_in_header() => @name = read_property(line, operands)
     "CHARSET_REGISTRY" => @registry = read_property(line, operands)
     "CHARSET_ENCODING" => @encoding = read_property(line, operands)

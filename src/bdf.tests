@@ -90,6 +90,9 @@ test complaint {
   "10646\"\nCHARSET_ENCODING", "8859\"\nCOMMENT" => "5: the character set is ISO8859, and only ISO10646 and ISO8859-1 are Unicode"
   "SIZE 7 75 75", "SIZE 7.5 75 75 1"             => "accepted"
   "SIZE 7 75 75", "SIZE 7 75 75 2"               => "2: this is a gray font, with 2 bits for each pixel"
+  "CHARS 99", "BITS_PER_PIXEL \"1\""             => "accepted"
+  "CHARS 99", "BITS_PER_PIXEL"                   => "8: this is a gray font, since its BITS_PER_PIXEL isn't 1"
+  "CHARS 99", "BITS_PER_PIXEL 1.5"               => "8: this is a gray font, since its BITS_PER_PIXEL isn't 1"
   "SIZE 7", "SIZE x"                             => "2: `x` isn't a number"
   "FONTBOUNDINGBOX", "COMMENT"                   => "1: the font has no FONT_DESCENT and no FONTBOUNDINGBOX"
   "FONTBOUNDINGBOX 10 8 -1 -2\nFONT_ASCENT", "FONT_DESCENT" => "1: the font has no FONT_ASCENT and no FONTBOUNDINGBOX"
