@@ -832,6 +832,97 @@ test "a BDF that only BITS_PER_PIXEL calls gray is refused" with scenarios {
   expect_bdf_refused(gray, "4: this is a gray font, since its BITS_PER_PIXEL isn't 1")
 }
 
+test "harmless repeats, blank lines, set names and notes are built" with scenarios {
+  panel = """
+    import latin.bdf
+    import cyrillic.bdf
+
+    letter o
+      .#.
+      // The middle row.
+      #.#
+      .#.
+
+      advance 4
+
+    // ##########
+    letter 0
+
+      use o
+
+    """
+  latin = """
+    STARTFONT 2.1
+    COMMENT STARTFONT
+    FONT -Misc-Tiny Sans-Medium-R-Normal--7-70-75-75-P-30-iso8859-1
+    SIZE 7 75 75
+    FONTBOUNDINGBOX 3 3 0 0
+    BITS_PER_PIXEL 1
+    DWIDTH 9 0
+    DWIDTH 5 0
+    CHARS 2
+    STARTCHAR T
+    ENCODING 84
+    SWIDTH 549 0
+    SWIDTH 549 0
+    DWIDTH 4 0
+    BBX 3 3 0 0
+    BITMAP
+    E0
+    40
+    40
+    ENDCHAR
+    STARTCHAR L
+    ENCODING 76
+    BBX 3 3 0 0
+    BITMAP
+    80
+    80
+    E0
+    ENDCHAR
+    ENDFONT
+    Notes follow ENDFONT.
+
+    """
+  cyrillic = """
+    STARTFONT 2.1
+    FONT -Misc-Tiny Sans-Medium-R-Normal--7-70-75-75-P-30-KOI8-R
+    FONTBOUNDINGBOX 3 3 0 0
+    STARTPROPERTIES 2
+    CHARSET_REGISTRY "ISO10646"
+    CHARSET_ENCODING "1"
+    ENDPROPERTIES
+    CHARS 1
+    STARTCHAR uni041F
+    ENCODING 1055
+    DWIDTH 4 0
+    BBX 3 3 0 0
+    BITMAP
+    E0
+    A0
+    A0
+    ENDCHAR
+    ENDFONT
+
+    """
+
+  with_tool(() => {
+    write_file("panel.txt", panel)
+    write_file("latin.bdf", latin)
+    write_file("cyrillic.bdf", cyrillic)
+    expect run_command("build panel.txt -o panel.font")
+      == CommandResult { stderr: "5 characters, 5 glyphs, 0 kerning pairs, 144 bytes\n" }
+    expect run_command("render panel.font --ascii TLПo0") == CommandResult {
+      stdout: """
+        ###.#....###..#...#..
+        .#..#....#.#.#.#.#.#.
+        .#..###..#.#..#...#..
+
+        """,
+    }
+  })
+}
+
 // Each letter's code, advance, box and rows. Cyrillic А has a larger box than the other two A's.
 const three_alphabets: List<(Int, Int, Text, Text)> = [
   (0x27, 2, "1 2 0 3", "80 80"),
