@@ -136,7 +136,7 @@ type Parser {
   box_ascent: Int? = none,
   box_descent: Int? = none,
   advance: Advance? = none,
-  name: Property? = none,
+  name: Property? = none,  // The header's FONT line.
   registry: Property? = none,
   encoding: Property? = none,
   glyph: OpenGlyph? = none,
@@ -181,11 +181,11 @@ fn Parser.read_line(edit self, line: Int, keyword: Str, operands: [Str]) {
         fail Mistake { line, message: "this is a gray font, with {depth} bits for each pixel" }
       }
     }
-    "BITS_PER_PIXEL"
-      if @is_in_header() and read_property(line, operands).value.to_int() != 1 => fail Mistake {
-        line,
-        message: "this is a gray font, since its BITS_PER_PIXEL isn't 1",
+    "BITS_PER_PIXEL" if @is_in_header() => {
+      if read_property(line, operands).value.to_int() != 1 {
+        fail Mistake { line, message: "this is a gray font, since its BITS_PER_PIXEL isn't 1" }
       }
+    }
     "FONT" if @is_in_header() => @name = read_property(line, operands)
     "CHARSET_REGISTRY" => @registry = read_property(line, operands)
     "CHARSET_ENCODING" => @encoding = read_property(line, operands)
