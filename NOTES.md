@@ -1,12 +1,12 @@
 # Notes
 
 ## Open questions
-- Should look-alikes that are kerned differently share a glyph? For now they don't, since a glyph has
-  one class a side, and rule 1 keeps the spacing. So Latin A stays apart from Greek Α if only one of
-  them is kerned with a kept letter. Putting both in the class lets them share.
-- Should `subset` crop the bitmaps of a font that another tool wrote? For now it compares them as
-  they're stored, so the same pixels with other blank edges or padding bits aren't shared. Blank edges
-  can change the size of `render`'s picture. `build` never writes either.
+- Should STARTFONT be looked for past a line's first word? For now it isn't, so that `COMMENT STARTFONT`
+  is accepted. But then `cat` can still hide a second font, despite rules 11 and 15, if the first file
+  ends with no line ending and past a line's first word. After `COMMENT cut` between two glyphs, both
+  are built as one font. After `ENDFONT` and a space, or a note below it, the second is left out.
+- Should `BITS_PER_PIXEL 1` overrule a `BITS_PER_PIXEL 4` above it, as the header's last line of a
+  kind otherwise does? For now the font is refused, as it is for any gray SIZE.
 
 ## Rules that must always hold
 1. Every string of mine that the full font can draw looks the same in the subset, pixel for pixel,
@@ -29,6 +29,8 @@
 14. Subsetting a subset again, with the same strings, gives the same file, byte for byte.
 15. No BDF is built in which a glyph has two codes, advances or boxes, or a second font begins.
 16. A row that a blank line separates from its letter or shape never becomes ink.
+17. A source or a BDF that's still accepted gives the same font, byte for byte, as before repeats in a
+    glyph, dividers, FONT lines, second fonts and BITS_PER_PIXEL were checked.
 
 ## Other rules
 - Text is matched by code point and never normalized, as on a small device. An e followed by U+0301
@@ -45,6 +47,8 @@
   in the summary. Classes aren't merged otherwise.
 - A part is never kerned, so a glyph that's only kept as a part shares with any look-alike. Parts count
   as the same even if their own letters are kerned differently, but not if their advances differ.
+- `subset` compares another tool's bitmaps as they're stored, so the same pixels with other blank edges
+  or padding bits aren't shared. `build` never writes either.
 - A subset doesn't depend on the order of the strings. With no strings, it's a font with no glyphs.
 - A loop of parts is rejected even if no letter uses it.
 - A name can be defined once, and a pair of classes kerned once. More `left` or `right` lines for a

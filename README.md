@@ -216,7 +216,9 @@ Proved of a font that `build` makes (src/source_meaning.stet has the exact rules
 - The line's height is the one that's given, or else the baseline plus the first import's descent.
 - Cropping loses no pixel, moves none, and leaves no blank edge.
 - Nothing in it is assembled from itself, even a shape that no letter uses.
-- Each BDF that it comes from has a line whose first word is ENDFONT.
+- Each BDF that it comes from has a line whose first word is ENDFONT, and no second line whose first
+  word ends in STARTFONT. No glyph above that ENDFONT has a second ENCODING, DWIDTH or BBX.
+- Its source has no row of pixels that a blank line separates from its `letter` or `shape` line.
 
 Proved of any font:
 - No glyph is assembled from itself, or has a part that doesn't exist.
@@ -234,13 +236,14 @@ Proved of saving:
   reach the file is only tested.
 
 Only tested:
-- Parsing a source, that a valid one is accepted, that compiling doesn't crash, and the message for
+- The rest of parsing a source, that a valid one is accepted, that compiling doesn't crash, and the message for
   each mistake. Generated fonts are taken from source to subset and compared with a plain model, with
   sizes, offsets, advances and kerning up to their limits. Line endings are tried in generated mixes.
-- The rest of parsing a BDF, its other refusals, its warning, finding it from the source's folder,
-  and that a replaced glyph takes no room and has no limits. Generated BDFs are compared with a plain
-  model, and are cut off at generated places. One of 65,535 letters gives the same file as a source
-  that draws them.
+- The rest of parsing a BDF, that a valid one is accepted, its other refusals, its warning, finding it
+  from the source's folder, and that a replaced glyph takes no room and has no limits. Generated BDFs
+  are compared with a plain model, and are cut off at generated places. Generated headers try each way
+  to name a character set or to be gray. A BDF of 65,535 letters gives the same file as a source that
+  draws them.
 - That a source with no import gives the file that it gave before there were imports, by the checksums
   of two fonts.
 - The file's layout. A second reader, written from FORMAT.md in src/firmware.tests, draws from the
