@@ -30,12 +30,25 @@ U+00DF	ß	example/de.txt:2
 A TEXT may begin with dashes, as `-5` and `--:--` do. But `render` takes two dashes and an ASCII letter
 for an option, and refuses one that it doesn't have. After `--`, every argument is text.
 
-A STRINGS file is UTF-8, with one string on each line. Every command exits with 2 on an error.
+A STRINGS file is UTF-8, with one string on each line. Summaries and warnings go to standard error, and
+every command exits with 2 on an error.
 
 `-o` replaces a file only if it's empty or begins with `BFNT`, as every font does, even a damaged one.
-It refuses any other file, one that it can't read, and any of the command's inputs, whether they're
-named directly or through a link. Pipes, terminals, /dev/null and /dev/stdout are written without
-being read.
+It refuses any other file, one that it can't read, and any of the command's inputs or imports, whether
+they're named directly or through a link. Pipes, terminals, /dev/null and /dev/stdout are written
+without being read.
+
+## Limits to know of
+
+- An empty STRINGS file passes `missing`, and gives an empty subset with no warning. Only the summary
+  shows that the font has 0 characters.
+- A source that's a link imports from the link's folder, and not from the real file's.
+- The summary damages a font that's written to the same stream, as with `-o /dev/stderr` or
+  `-o /dev/stdout 2>&1`.
+- `render` doesn't draw `-h`, `-help` or `-ascii` unless `--` comes first. It prints its help for the
+  first, and refuses the other two.
+- In a BDF, STARTFONT is looked for only in a line's first word. So if a file stops later in a line,
+  with no line ending, a second font that's joined to it can go unnoticed, and so can the cut.
 
 ## Look-alikes
 
