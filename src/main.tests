@@ -30,6 +30,9 @@ const full_source = """
   kern tall round -1
   """
 
+// Runs a test's commands on a machine that has no files.
+fn with_machine(scene: fn()) { scenarios.run(main, autostart: false, scene) }
+
 // Runs a test's commands on a machine that has that source in full.txt, and its font in full.
 fn with_tool(scene: fn()) {
   scenarios.run(main, autostart: false, files: [("full.txt", full_source)], () => {
@@ -1039,5 +1042,131 @@ test "a subset stores blank and assembled look-alikes once" with scenarios {
 
         """,
     }
+  })
+}
+
+test "a product's font is built, cut down, drawn and checked" with scenarios {
+  panel = """
+    height 5
+    letter T
+      ###.
+      .#..
+      .#..
+      .#..
+      .#..
+    letter o
+      offset 0 2
+      .#..
+      #.#.
+      .#..
+    letter 1
+      .#.
+      ##.
+      .#.
+      .#.
+      .#.
+    letter x
+      offset 0 2
+      #.#.
+      .#..
+      #.#.
+    shape acute
+      .#
+      #.
+    letter ó
+      use o
+      use acute 1 -1
+    left bar T
+    right round o ó
+    kern bar round -1
+
+    """
+
+  with_machine(() => {
+    write_file("panel.txt", panel)
+    write_file("ui.txt", "Tó\nTß\n")
+    write_file("screens.txt", "Tó1\n\n11")
+    whole = "5 characters, 6 glyphs, 1 kerning pair, 162 bytes\n"
+    cut = "3 characters, 5 glyphs, 1 kerning pair, 128 bytes\n"
+    expect run_command("build panel.txt -o full.font") == CommandResult { stderr: whole }
+    expect run_command("subset full.font ui.txt --keep 1 -o small.font")
+      == CommandResult { stderr: "bitfont: warning: the font lacks ß\nfrom  {whole}to    {cut}" }
+
+    expect run_command("render small.font", input: "Tó1\r\nT\n")
+      == CommandResult { stdout: "▄▄▄ ▄▀  ▄\n █  ▄  ▀█\n █ ▀▄▀  █\n▀█▀\n █\n ▀\n" }
+
+    // The o is only kept as a part of ó.
+    expect run_command("render small.font --ascii To") == CommandResult {
+      stdout: "###.###.\n.#..#.#.\n.#..#.#.\n.#..#.#.\n.#..###.\n",
+      stderr: "bitfont: warning: the font lacks o\n",
+    }
+
+    expect run_command("missing small.font screens.txt") == CommandResult {}
+  })
+}
+
+test "a loop of shapes is refused even if no letter uses it" with scenarios {
+  with_machine(() => {
+    write_file("loop.txt", "height 3\nletter a\n#\nshape up\nuse down\nshape down\nuse up\n")
+    expect run_command("build loop.txt -o loop.font")
+      == failure("loop.txt:4: `up` is assembled from itself: up -> down -> up")
+    expect read_file("loop.font") is none
+  })
+}
+
+test "a damaged font isn't drawn" with scenarios {
+  with_machine(() => {
+    write_file("cut.font", "BFNT\u{1} and the rest is lost")
+    expect run_command("render cut.font a")
+      == failure("cut.font: it's damaged: its checksum is wrong")
+  })
+}
+
+test "an empty file of strings passes missing, and gives an empty subset" with scenarios {
+  with_tool(() => {
+    write_file("empty.txt", "")
+    expect run_command("missing full empty.txt") == CommandResult {}
+    expect run_command("subset full empty.txt -o small") == CommandResult {
+      stderr: """
+        from  4 characters, 5 glyphs, 1 kerning pair, 131 bytes
+        to    0 characters, 0 glyphs, 0 kerning pairs, 22 bytes
+
+        """,
+    }
+  })
+}
+
+test "render draws -h, -help and -ascii only after --" with scenarios {
+  with_tool(() => {
+    expect run_command("render full -h").stdout.starts_with("usage: bitfont render")
+    for name in ["help", "ascii"] {
+      expect run_command("render full -{name}") == failure(
+        "--{name} needs two dashes (or write each letter as a separate option) (see --help)"
+      )
+    }
+
+    for text in ["-h", "-help", "-ascii"] {
+      expect run_command("render full -- {text}") == run_command("render full", input: text)
+    }
+  })
+}
+
+test "a source that's a link imports from the link's folder" with scenarios {
+  with_machine(() => {
+    io.make_folders("shared")
+    io.make_folders("mine")
+    write_file("shared/panel.txt", "import base.bdf")
+    write_file("shared/base.bdf", example_bdf)
+    file_details.make_symlink("../shared/panel.txt", "mine/panel.txt")
+    expect run_command("build mine/panel.txt -o out")
+      == failure("mine/panel.txt:1: mine/base.bdf: no such file or folder")
+  })
+}
+
+test "a BDF that's built by itself has a bad height reported on its first line" with scenarios {
+  with_machine(() => {
+    write_file("tall.bdf", example_bdf.replace("FONT_ASCENT 5", "FONT_ASCENT 127"))
+    expect run_command("build tall.bdf -o out")
+      == failure("tall.bdf:1: tall.bdf makes the height 129, which isn't from 1 to 128")
   })
 }
