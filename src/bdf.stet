@@ -1,7 +1,7 @@
 // Reads a font in the Glyph Bitmap Distribution Format, as README.md describes. It holds no letter
 // to a font's limits, since a letter that's replaced has none.
 import ./characters
-import ./source { Mistake, keyword_of, with_plain_endings }
+import ./parsing { Mistake, keyword_of, with_plain_endings }
 
 pub data Bdf {
   ascent: Int,

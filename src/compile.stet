@@ -6,7 +6,8 @@ import ./bitmap { Bitmap, Point }
 import ./font { Class, Font, Glyph, GlyphId, Kerning, LineHeight, Part, max_classes }
 import ./imports { Imported, imports_are_as_given, line_height, with_imports }
 import ./meaning { glyph_ink }
-import ./source { Definition, Kern, Membership, Mistake, Name, Source }
+import ./parsing { Mistake }
+import ./source { Definition, Kern, Membership, Name, Source }
 import ./source_meaning {
   applies_to, bottoms_out, drawn_advance, drawn_ink, has_imports_of, has_kerning_of, has_letters_of,
   has_no_loop, height_of, is_member, own_advance, position_of,

@@ -5,7 +5,8 @@ import ./bdf { Bdf, Letter, has_bit }
 import ./bitmap { Point }
 import ./characters
 import ./font { Font, LineHeight, Refusal, max_glyphs, max_reach }
-import ./source { Definition, Mistake, Name, Source }
+import ./parsing { Mistake }
+import ./source { Definition, Name, Source }
 import ./source_meaning {
   baseline_of, draws_letter, drawn_ink, has_imports_of, has_letters_of, height_of, is_free,
   position_of,

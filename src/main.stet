@@ -10,8 +10,9 @@ import ./font { Font }
 import ./font_file
 import ./imports { Imported }
 import ./meaning { agrees_with, has_no_idle_class, is_used, keeps_parts_of, shares_only_alike }
+import ./parsing { Mistake }
 import ./render { Renderer }
-import ./source { Import, Mistake, Source, parse }
+import ./source { Import, Source, parse }
 import ./subset { keep_only, subset }
 import ./terminal_art
 import ./usage { Usage, appears_in }

@@ -2,12 +2,7 @@
 // the compile module, so they can be used before they're defined.
 import ./characters
 import ./font { LineHeight, max_reach }
-
-pub data Mistake {
-  line: Int,
-  message: Text,
-  file: Text? = none,  // The imported file that has the line, if the source doesn't.
-}
+import ./parsing { Mistake, keyword_of, with_plain_endings }
 
 pub type Name = letter(Char) | shape(Text)
 
@@ -60,11 +55,6 @@ pub data Source {
   right: List<Membership> = [],
   kerns: List<Kern> = [],
 }
-
-// Ends each line with an LF, since `lines` doesn't split at a lone CR.
-pub fn with_plain_endings(text: Str) -> Text { text.replace("\r\n", "\n").replace("\r", "\n") }
-
-pub spec fn keyword_of(line: Str) -> Str { line.words().list().first() else "" }
 
 spec fn is_blank(line: Str) -> Bool {
   every byte in line.bytes { byte is ' ' | '\t' }
