@@ -1,5 +1,7 @@
 // Reads a font in the Glyph Bitmap Distribution Format, as README.md describes. It holds no letter
 // to a font's limits, since a letter that's replaced has none.
+part bdf_proofs
+
 import ./characters
 import ./parsing { Mistake, keyword_of, with_plain_endings }
 
@@ -43,47 +45,10 @@ pub fn is_bdf(file: [u8]) -> Bool {
     and word == "STARTFONT".bytes
 }
 
-// Whether no line in from..to begins with the keyword.
-spec fn is_absent(keyword: Str, lines: [Str], from: Int, to: Int) -> Bool {
-  every at, line in lines {
-    if from <= at < to { keyword_of(line) != keyword }
-  }
-}
-
-// Whether line `at` is in the glyph that begins on line `start`.
-spec fn is_in_glyph(lines: [Str], start: Int, at: Int) -> Bool {
-  0 <= start < at <= lines.size
-    and keyword_of(lines[start]) == "STARTCHAR"
-    and is_absent("ENDCHAR", lines, start, at)
-    and is_absent("ENDFONT", lines, 0, at)
-}
-
-// Whether no glyph has a second code, advance or box in the first `count` lines.
-spec fn repeats_nothing(lines: [Str], count: Int) -> Bool {
-  every at, line in lines {
-    if at < count and keyword_of(line) is "ENCODING" | "DWIDTH" | "BBX" {
-      every start in 0..at {
-        if is_in_glyph(lines, start, at) { is_absent(keyword_of(line), lines, start, at) }
-      }
-    }
-  }
-}
-
-// Whether at most one font begins in the first `count` lines.
-spec fn has_one_start(lines: [Str], count: Int) -> Bool {
-  every at, line in lines {
-    if at < count and keyword_of(line).ends_with("STARTFONT") {
-      every above in 0..at { not keyword_of(lines[above]).ends_with("STARTFONT") }
-    }
-  }
-}
-
 pub fn parse(file: [u8]) -> Bdf fails Mistake {
   // A file that's cut off before its ENDFONT is refused.
   claim if succeeds {
-    any line in with_plain_endings(file.utf8_lossy()).lines() {
-      line.words().list().first() == "ENDFONT"
-    }
+    any line in with_plain_endings(file.utf8_lossy()).lines() { keyword_of(line) == "ENDFONT" }
   }
 
   // No glyph has two codes, advances or boxes, and no second font begins, even below ENDFONT.
@@ -95,42 +60,22 @@ pub fn parse(file: [u8]) -> Bdf fails Mistake {
   // Comments and properties needn't be UTF-8, and nothing that's used is outside ASCII.
   text = with_plain_endings(file.utf8_lossy())
   lines = text.lines()
-  var parser = Parser {}, has_begun = false, has_ended = false
+  var parser = Parser {}
   for index, line in lines {
-    invariant has_begun == any at in 0..index { keyword_of(lines[at]).ends_with("STARTFONT") }
-    invariant has_ended == not is_absent("ENDFONT", lines, 0, index)
+    invariant parser.remembers(lines, index)
     invariant repeats_nothing(lines, index) and has_one_start(lines, index)
-    invariant every start in 0..index {
-      if is_in_glyph(lines, start, index) {
-        parser.glyph is some(glyph)
-          and (glyph.code is not none or is_absent("ENCODING", lines, start, index))
-          and (glyph.advance is not none or is_absent("DWIDTH", lines, start, index))
-          and (glyph.bounds is not none or is_absent("BBX", lines, start, index))
-      }
-    }
 
     words = line.words().list()
     keyword = words.first() else continue
-
-    // If the first font lacks its last line ending, the second begins in the middle of a word.
-    if keyword.ends_with("STARTFONT") {
-      message = "a second font begins here, so import each font from its own file"
-      if has_begun { fail Mistake { line: index + 1, message } }
-      has_begun = true
-    }
-
-    if keyword == "ENDFONT" { has_ended = true }
-    if not has_ended { parser.read_line(index + 1, keyword, words[1..]) }
+    parser.read_line(index + 1, keyword, words[1..])
   }
 
-  if has_ended { return parser.finish() }
-  fail Mistake {
-    line: lines.size,
-    message: "there's no ENDFONT, so the file may have been cut off",
-  }
+  parser.finish(lines.size)
 }
 
 type Parser {
+  has_begun: Bool = false,  // Whether STARTFONT has been read.
+  has_ended: Bool = false,  // Whether ENDFONT has.
   ascent: Int? = none,
   descent: Int? = none,
   box_ascent: Int? = none,
@@ -160,10 +105,29 @@ data Code { line: Int, character: Char? }
 
 data Row { line: Int, digits: Text }
 
+// `subject` is what a message calls it, which shows where the font names it.
+data CharacterSet { line: Int, subject: Text, registry: Text, encoding: Text? }
+
+// A standard name on a FONT line has this many fields, each after a dash.
+const font_name_fields = 14
+
 fn Parser.read_line(edit self, line: Int, keyword: Str, operands: [Str]) {
+  // If the first font lacks its last line ending, the second begins in the middle of a word.
+  if keyword.ends_with("STARTFONT") {
+    message = "a second font begins here, so import each font from its own file"
+    if @has_begun { fail Mistake { line, message } }
+    @has_begun = true
+  }
+
+  if keyword == "ENDFONT" { @has_ended = true }
+  if @has_ended { return }
+
   if @glyph is not none and keyword == "ENDCHAR" { return @end_glyph(line) }
   if edit @glyph is some(glyph) { return glyph.read_line(line, keyword, operands) }
+  @read_outside_glyph(line, keyword, operands)
+}
 
+fn Parser.read_outside_glyph(edit self, line: Int, keyword: Str, operands: [Str]) {
   match keyword {
     "STARTCHAR" => @glyph = OpenGlyph { line }
     "BITMAP" => fail Mistake { line, message: "this BITMAP's glyph has no STARTCHAR" }
@@ -212,26 +176,16 @@ fn OpenGlyph.read_line(edit self, line: Int, keyword: Str, operands: [Str]) {
     return
   }
 
-  if @has(keyword) {
-    fail Mistake { line, message: "the glyph on line {@line} has a second {keyword}" }
-  }
-
   match keyword {
-    "ENCODING" => @code = read_code(line, operands)
-    "DWIDTH" => @advance = read_advance(line, operands)
-    "BBX" => @bounds = read_bounds(line, keyword, operands)
+    "ENCODING" if @code is none => @code = read_code(line, operands)
+    "DWIDTH" if @advance is none => @advance = read_advance(line, operands)
+    "BBX" if @bounds is none => @bounds = read_bounds(line, keyword, operands)
+    "ENCODING" | "DWIDTH" | "BBX" => fail Mistake {
+      line,
+      message: "the glyph on line {@line} has a second {keyword}",
+    }
     "BITMAP" => @rows = List<Row>()
     else => {}
-  }
-}
-
-// Whether it already has this keyword, of the three that can't be repeated.
-fn OpenGlyph.has(self, keyword: Str) -> Bool {
-  match keyword {
-    "ENCODING" => @code is not none
-    "DWIDTH" => @advance is not none
-    "BBX" => @bounds is not none
-    else => false
   }
 }
 
@@ -276,14 +230,14 @@ fn Parser.end_glyph(edit self, line: Int) {
   }
 }
 
-fn Parser.finish(take self) -> Bdf {
-  if @glyph is some(glyph) { fail glyph.lacks("ENDCHAR") }
-  if @registry is some(registry) and not registry.value.is_empty() {
-    expect_unicode(registry.line, "character set", registry.value, @encoding?.value)
-  } else if @name is some(name) and name.value.count("-") == 14 {
-    fields = name.value.split('-').list()
-    expect_unicode(name.line, "FONT line's character set", fields[13].trim(), fields[14].trim())
+fn Parser.finish(take self, last_line: Int) -> Bdf {
+  if not @has_ended {
+    message = "there's no ENDFONT, so the file may have been cut off"
+    fail Mistake { line: last_line, message }
   }
+
+  if @glyph is some(glyph) { fail glyph.lacks("ENDCHAR") }
+  if @character_set() is some(set) { expect_unicode(set) }
 
   Bdf {
     ascent: @ascent else @box_ascent else fail no_measure("FONT_ASCENT"),
@@ -293,11 +247,33 @@ fn Parser.finish(take self) -> Bdf {
   }
 }
 
-fn expect_unicode(line: Int, subject: Str, registry: Str, encoding: Str?) {
-  if is_unicode(registry, encoding else "") { return }
-  name = if encoding is some(part) { "{registry}-{part}" } else { "{registry}" }
-  message = "the {subject} is {name}, and only ISO10646 and ISO8859-1 are Unicode"
-  fail Mistake { line, message }
+// The one that the properties name, or else the last two fields of a standard FONT line.
+fn Parser.character_set(self) -> CharacterSet? {
+  if @registry is some(property) and not property.value.is_empty() {
+    return CharacterSet {
+      line: property.line,
+      subject: "character set",
+      registry: property.value,
+      encoding: @encoding?.value,
+    }
+  }
+
+  name = try @name
+  if name.value.count("-") != font_name_fields { return none }
+  [.., registry, encoding] = name.value.split('-').list() else panic("the name has dashes")
+  CharacterSet {
+    line: name.line,
+    subject: "FONT line's character set",
+    registry: registry.trim(),
+    encoding: encoding.trim(),
+  }
+}
+
+fn expect_unicode(set: CharacterSet) {
+  if is_unicode(set.registry, set.encoding else "") { return }
+  name = if set.encoding is some(part) { "{set.registry}-{part}" } else { "{set.registry}" }
+  message = "the {set.subject} is {name}, and only ISO10646 and ISO8859-1 are Unicode"
+  fail Mistake { line: set.line, message }
 }
 
 fn is_unicode(registry: Str, encoding: Str) -> Bool {
