@@ -1,5 +1,7 @@
 // Reads the text that a font is drawn in, which README.md describes. Names are looked up later, by
 // the compile module, so they can be used before they're defined.
+part source_proofs
+
 import ./characters
 import ./font { LineHeight, max_reach }
 import ./parsing { Mistake, keyword_of, with_plain_endings }
@@ -56,28 +58,6 @@ pub data Source {
   kerns: List<Kern> = [],
 }
 
-spec fn is_blank(line: Str) -> Bool {
-  every byte in line.bytes { byte is ' ' | '\t' }
-}
-
-// Whether some blank line above line `at` has no `letter` or `shape` line between it and that one.
-spec fn is_set_off(lines: [Str], at: Int) -> Bool {
-  any blank, line in lines {
-    blank < at and is_blank(line) and every between, other in lines {
-      if blank < between < at { keyword_of(other) is not "letter" | "shape" }
-    }
-  }
-}
-
-// Whether no row of pixels in the first `count` lines is set off from its letter or shape.
-spec fn has_no_divider(lines: [Str], count: Int) -> Bool {
-  every at, line in lines {
-    if at < count and (keyword_of(line).starts_with("#") or keyword_of(line).starts_with(".")) {
-      not is_set_off(lines, at)
-    }
-  }
-}
-
 pub fn parse(text: Str) -> Source fails Mistake {
   // A row that a blank line separates from its letter or shape never becomes ink.
   claim if succeeds {
@@ -102,7 +82,11 @@ pub fn parse(text: Str) -> Source fails Mistake {
     words = line.words().list()
     comment = words.find_where(word => word.starts_with("//")) else words.size
     if comment == 0 { continue }
-    source.read_line(index + 1, words[0], words[1..comment], last_blank)
+    if words[0].starts_with("#") or words[0].starts_with(".") {
+      source.read_row(index + 1, words[0], words[1..comment], last_blank)
+    } else {
+      source.read_keyword(index + 1, words[0], words[1..comment])
+    }
   }
 
   if source.height is none and source.imports.is_empty() {
@@ -112,7 +96,7 @@ pub fn parse(text: Str) -> Source fails Mistake {
   source
 }
 
-fn Source.read_line(edit self, line: Int, keyword: Str, operands: [Str], last_blank: Int?) {
+fn Source.read_keyword(edit self, line: Int, keyword: Str, operands: [Str]) {
   match keyword {
     "height" => {
       [rows] = operands else fail expected(line, "height ROWS")
@@ -171,15 +155,12 @@ fn Source.read_line(edit self, line: Int, keyword: Str, operands: [Str], last_bl
         operands else fail expected(line, "kern LEFT RIGHT PIXELS")
       @kerns.push(Kern { line, left_class, right_class, pixels: distance(line, pixels) })
     }
-    else => @read_row(line, keyword, operands, last_blank)
+    else => fail Mistake { line, message: "`{keyword}` isn't a keyword or a row of pixels" }
   }
 }
 
+// `last_blank` is the number of the nearest blank line above this one.
 fn Source.read_row(edit self, line: Int, row: Str, rest: [Str], last_blank: Int?) {
-  if not row.starts_with("#") and not row.starts_with(".") {
-    fail Mistake { line, message: "`{row}` isn't a keyword or a row of pixels" }
-  }
-
   if not rest.is_empty() or not row.bytes.all(pixel => pixel is '#' | '.') {
     fail Mistake { line, message: "a row of pixels has only # and ., and a comment begins with //" }
   }
