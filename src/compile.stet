@@ -7,7 +7,7 @@ import ./font { Class, Font, Glyph, GlyphId, Kerning, LineHeight, Part, max_clas
 import ./imports { Imported, imports_are_as_given, line_height, with_imports }
 import ./meaning { glyph_ink }
 import ./parsing { Mistake }
-import ./source { Definition, Kern, Membership, Name, Source }
+import ./source { Definition, Drawing, Kern, Membership, Name, Source }
 import ./source_meaning {
   applies_to, bottoms_out, drawn_advance, drawn_ink, has_imports_of, has_kerning_of, has_letters_of,
   has_no_loop, height_of, is_member, own_advance, position_of,
@@ -41,21 +41,22 @@ pub fn compile(take parsed: Source, imported: [Imported] = []) -> Font fails Mis
   font
 }
 
-fn assemble(parsed: Source, height: LineHeight) -> Font {
+// `whole` is a source with its imported letters added.
+fn assemble(whole: Source, height: LineHeight) -> Font {
   claim if succeeds { result.height == height }
-  claim if succeeds { has_letters_of(result, parsed.definitions) }
-  claim if succeeds { has_kerning_of(result, parsed) }
-  claim if succeeds { has_no_loop(parsed.definitions) }
+  claim if succeeds { has_letters_of(result, whole.definitions) }
+  claim if succeeds { has_kerning_of(result, whole) }
+  claim if succeeds { has_no_loop(whole.definitions) }
   claim if succeeds {
     every glyph in result.glyphs { glyph.drawing.is_cropped() }
   }
 
-  definitions = parsed.definitions
+  definitions = whole.definitions
   directory = Directory(definitions)
-  left = Classes("left", parsed.left, directory)
-  right = Classes("right", parsed.right, directory)
+  left = Classes("left", whole.left, directory)
+  right = Classes("right", whole.right, directory)
 
-  var font = Font(height, kerning_table(parsed.kerns, left, right))
+  var font = Font(height, kerning_table(whole.kerns, left, right))
   var ids = List<GlyphId?>.filled(definitions.size, none)
   order = parts_first(definitions, directory)
   spec kerning = font.kerning
@@ -75,20 +76,20 @@ fn assemble(parsed: Source, height: LineHeight) -> Font {
     prove are_parts_of(parts, definition, definitions, order)
     glyph = Glyph {
       advance: advance_of(definition, parts, font),
-      drawing: crop(definition),
+      drawing: bitmap_of(definition),
       parts,
       left_class: left.members.get(position),
       right_class: right.members.get(position),
     }
 
-    prove has_rows_of(glyph.drawing, definition)
+    prove has_own_ink_of(glyph.drawing, definition)
     id = font.add_glyph(glyph) catch refusal { fail mistake_in(definition, refusal.message) }
     ids[position] = id
     assign_letters(edit font, definition.names, id)
   }
 
   proof letters_are_as_drawn(font, definitions, order)
-  proof kerning_is_as_given(font, parsed, directory, order, left, right)
+  proof kerning_is_as_given(font, whole, directory, order, left, right)
   font
 }
 
@@ -157,19 +158,27 @@ fn parts_first(definitions: [Definition], directory: Directory) -> List<u32> {
   }
 }
 
-fn crop(definition: Definition) -> Bitmap {
+fn bitmap_of(definition: Definition) -> Bitmap {
   claim every p: Point { result.has_ink(p.x, p.y) == definition.has_ink(p.x, p.y) }
   claim result.is_cropped()
 
-  (left, top) = definition.offset else (0, 0)
-  var pixels = definition.imported_ink.map(((x, y)) => (Int(x), Int(y)))
-  for y, row in definition.rows {
+  match definition.ink {
+    :drawn(drawing) => crop(drawing)
+    :imported(pixels) => Bitmap.of_pixels(pixels.map(((x, y)) => (Int(x), Int(y))))
+  }
+}
+
+fn crop(drawing: Drawing) -> Bitmap {
+  claim every p: Point { result.has_ink(p.x, p.y) == drawing.has_ink(p.x, p.y) }
+  claim result.is_cropped()
+
+  (left, top) = drawing.offset else (0, 0)
+  var pixels = List<(Int, Int)>()
+  for y, row in drawing.rows {
     for x, pixel in row.bytes {
       invariant every p: Point {
         (any at in pixels { at.0 == p.x and at.1 == p.y })
-          == (definition.has_imported_ink(p.x, p.y)
-            or ((p.y < top + y or (p.y == top + y and p.x < left + x))
-              and definition.has_ink(p.x, p.y)))
+          == ((p.y < top + y or (p.y == top + y and p.x < left + x)) and drawing.has_ink(p.x, p.y))
       }
 
       if pixel == '#' { pixels.push((left + x, top + y)) }
@@ -191,8 +200,8 @@ fn advance_of(definition: Definition, parts: [Part], font: Font) -> u8 {
   }
 
   if definition.advance is some(advance) { return advance }
-  if definition.rows.first() is some(row) {
-    (left, _) = definition.offset else (0, 0)
+  if definition.ink is :drawn(drawing) and drawing.rows.first() is some(row) {
+    (left, _) = drawing.offset else (0, 0)
 
     // An accent that's drawn wholly to the left of its origin doesn't move the pen.
     return u8.of(max(left + row.size, 0))

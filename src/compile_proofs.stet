@@ -12,14 +12,14 @@ spec fn Directory.lists(self, definitions: [Definition]) -> Bool {
 spec fn are_compiled(glyphs: [Glyph], definitions: [Definition], order: [u32]) -> Bool {
   glyphs.size <= order.size and every id, glyph in glyphs {
     definitions.get(order[id]) is some(definition)
-      and has_rows_of(glyph.drawing, definition)
+      and has_own_ink_of(glyph.drawing, definition)
       and are_parts_of(glyph.parts, definition, definitions, order)
       and (every part in glyph.parts { part.glyph < id })
       and has_advance_of(glyph, definition, glyphs)
   }
 }
 
-spec fn has_rows_of(drawing: Bitmap, definition: Definition) -> Bool {
+spec fn has_own_ink_of(drawing: Bitmap, definition: Definition) -> Bool {
   opaque
 
   every p: Point { drawing.has_ink(p.x, p.y) == definition.has_ink(p.x, p.y) }
@@ -236,23 +236,23 @@ spec fn have_classes(glyphs: [Glyph], order: [u32], left: Classes, right: Classe
 
 proof fn kerning_is_as_given(
   font: Font,
-  parsed: Source,
+  whole: Source,
   directory: Directory,
   order: [u32],
   left: Classes,
   right: Classes,
 ) {
-  require are_assigned(font, parsed.definitions, order),
+  require are_assigned(font, whole.definitions, order),
     have_classes(font.glyphs, order, left, right)
-  require directory.lists(parsed.definitions)
-  require left.follow(parsed.left, directory), right.follow(parsed.right, directory)
-  require is_table_of(font.kerning, parsed.kerns, left, right)
-  claim has_kerning_of(font, parsed)
+  require directory.lists(whole.definitions)
+  require left.follow(whole.left, directory), right.follow(whole.right, directory)
+  require is_table_of(font.kerning, whole.kerns, left, right)
+  claim has_kerning_of(font, whole)
 
   prove every a, first in font.characters {
     every b, second in font.characters {
-      every kern in parsed.kerns {
-        applies_to(parsed, kern, a, b)
+      every kern in whole.kerns {
+        applies_to(whole, kern, a, b)
           == (font.glyphs[first].left_class is some(row)
             and left.named.get(kern.left_class) == row
             and font.glyphs[second].right_class is some(column)
@@ -262,17 +262,17 @@ proof fn kerning_is_as_given(
   } by {
     members_are_as_given(
       left,
-      parsed.left,
+      whole.left,
       directory,
-      parsed.definitions,
+      whole.definitions,
       kern.left_class,
       order[first],
     )
     members_are_as_given(
       right,
-      parsed.right,
+      whole.right,
       directory,
-      parsed.definitions,
+      whole.definitions,
       kern.right_class,
       order[second],
     )

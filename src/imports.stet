@@ -6,7 +6,7 @@ import ./bitmap { Point }
 import ./characters
 import ./font { Font, LineHeight, Refusal, max_glyphs, max_reach }
 import ./parsing { Mistake }
-import ./source { Definition, Name, Source }
+import ./source { Definition, Name, Source, has_pixel }
 import ./source_meaning {
   baseline_of, draws_letter, drawn_ink, has_imports_of, has_letters_of, height_of, is_free,
   position_of,
@@ -74,10 +74,10 @@ pub fn with_imports(take source: Source, imported: [Imported]) -> Source fails M
         fail mistake_in(each, letter.advance.line, character, problem)
       }
 
-      imported_ink = ink_of(letter, baseline)
+      pixels = ink_of(letter, baseline)
         else fail mistake_in(each, letter.line, character, Refusal.out_of_reach.message)
       line = source.imports[at].line
-      source.definitions.push(Definition { line, names: [name], advance, imported_ink })
+      source.definitions.push(Definition { line, names: [name], advance, ink: :imported(pixels) })
       defined.add(name)
     }
   }

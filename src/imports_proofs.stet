@@ -17,14 +17,14 @@ spec fn has_only_winners(definitions: [Definition], source: Source, imported: [I
 
 spec fn is_winner(definition: Definition, source: Source, imported: [Imported]) -> Bool {
   definition.names is [:letter(c)]
-    and definition.rows.is_empty()
+    and definition.ink is :imported(pixels)
     and definition.parts.is_empty()
     and any at, each in imported {
       is_free(source, imported, at, c)
         and each.font.letters.get(c) is some(letter)
         and definition.advance is some(advance)
         and advance == letter.advance.pixels
-        and is_ink_of(definition.imported_ink, letter, baseline_of(source, imported))
+        and is_ink_of(pixels, letter, baseline_of(source, imported))
     }
 }
 
@@ -42,10 +42,6 @@ spec fn is_ink_of(ink: [(i8, i8)], letter: Letter, baseline: Int) -> Bool {
   every p: Point {
     has_pixel(ink, p.x, p.y) == letter.has_ink(baseline, p.x, p.y)
   }
-}
-
-spec fn has_pixel(ink: [(i8, i8)], x: Int, y: Int) -> Bool {
-  any pixel in ink { pixel.0 == x and pixel.1 == y }
 }
 
 pub proof fn imports_are_as_given(
@@ -88,9 +84,9 @@ proof fn winner_is_drawn(
   position = position_of(definitions, :letter(c)) else return
   definition = definitions[position]
   prove is_winner(definition, source, imported)
-  prove is_ink_of(definition.imported_ink, letter, baseline_of(source, imported))
+  :imported(pixels) = definition.ink else return
+  prove is_ink_of(pixels, letter, baseline_of(source, imported))
   prove every p: Point {
-    drawn_ink(definitions, position, p.x, p.y, definitions.size)
-      == has_pixel(definition.imported_ink, p.x, p.y)
+    drawn_ink(definitions, position, p.x, p.y, definitions.size) == has_pixel(pixels, p.x, p.y)
   }
 }

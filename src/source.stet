@@ -24,21 +24,31 @@ pub data Definition {
   line: Int,
   names: List<Name>,
   advance: u8? = none,
-  offset: (i8, i8)? = none,
-  rows: List<Text> = [],
+  ink: Ink = :drawn(Drawing {}),
   parts: List<Use> = [],
-  imported_ink: List<(i8, i8)> = [],  // Each pixel's x and y.
 } where names.size > 0
 
-// Whether its own rows have a # at (x, y) once they're moved by its offset, or it was imported with
-// ink there.
+// A definition's own ink, apart from its parts'. An imported letter has the x and y of each pixel,
+// since turning those into rows would slow down the build of a large BDF.
+pub type Ink = drawn(Drawing) | imported(List<(i8, i8)>)
+
+// Rows of # and ., and the `offset` that moves them.
+pub data Drawing { rows: List<Text> = [], offset: (i8, i8)? = none }
+
 pub spec fn Definition.has_ink(self, x: Int, y: Int) -> Bool {
-  (left, top) = @offset else (0, 0)
-  (@rows.get(y - top) is some(row) and row.bytes.get(x - left) == '#') or @has_imported_ink(x, y)
+  match @ink {
+    :drawn(drawing) => drawing.has_ink(x, y)
+    :imported(pixels) => has_pixel(pixels, x, y)
+  }
 }
 
-pub spec fn Definition.has_imported_ink(self, x: Int, y: Int) -> Bool {
-  any pixel in @imported_ink { pixel.0 == x and pixel.1 == y }
+pub spec fn Drawing.has_ink(self, x: Int, y: Int) -> Bool {
+  (left, top) = @offset else (0, 0)
+  @rows.get(y - top) is some(row) and row.bytes.get(x - left) == '#'
+}
+
+pub spec fn has_pixel(pixels: [(i8, i8)], x: Int, y: Int) -> Bool {
+  any pixel in pixels { pixel.0 == x and pixel.1 == y }
 }
 
 // A `left` or a `right` line, which adds letters to a kerning class for that side of a pair.
@@ -135,8 +145,9 @@ fn Source.read_keyword(edit self, line: Int, keyword: Str, operands: [Str]) {
     "offset" => {
       [x, y] = operands else fail expected(line, "offset X Y")
       edit definition = @definitions.last() else fail stray(line)
-      if definition.offset is not none { fail repeated(line, keyword) }
-      definition.offset = (distance(line, x), distance(line, y))
+      edit drawing = definition.drawing()
+      if drawing.offset is not none { fail repeated(line, keyword) }
+      drawing.offset = (distance(line, x), distance(line, y))
     }
     "use" => {
       (word, dx, dy) = match operands {
@@ -172,11 +183,17 @@ fn Source.read_row(edit self, line: Int, row: Str, rest: [Str], last_blank: Int?
     fail Mistake { line, message }
   }
 
-  if definition.rows.first() is some(first) and first.size != row.size {
+  edit drawing = definition.drawing()
+  if drawing.rows.first() is some(first) and first.size != row.size {
     fail Mistake { line, message: "this row is {row.size} wide, but the first is {first.size}" }
   }
 
-  definition.rows.push(row)
+  drawing.rows.push(row)
+}
+
+fn Definition.drawing(self) -> edit Drawing {
+  :drawn(drawing) = edit @ink else panic("imported letters are only added after parsing")
+  drawing
 }
 
 fn membership(line: Int, side: Str, operands: [Str]) -> Membership {

@@ -16,8 +16,7 @@ test "every kind of line in a definition" {
     line: 4,
     names: [:letter('/'), :letter('\u{2044}')],
     advance: 4,
-    offset: (-1, 2),
-    rows: [".#", "#."],
+    ink: :drawn(Drawing { rows: [".#", "#."], offset: (-1, 2) }),
   }
 
   wide_slash = Definition {
@@ -106,12 +105,13 @@ test "a row is ink just if no blank line is between it and its letter or shape" 
     row_counts[row_counts.size - 1] += 1
   }
 
-  expect parse(text).definitions.map(definition => Int(definition.rows.size)) == row_counts
+  expect parse(text).definitions.map(definition => Int(definition.drawing().rows.size))
+    == row_counts
 }
 
 test "only rows have to come before a blank line" {
   spaced = parse("height 1\nletter a\n#\n\nuse b\n\noffset 1 2\n\nadvance 3").definitions[0]
-  expect spaced.parts.size == 1 and spaced.offset == (1, 2) and spaced.advance == 3
+  expect spaced.parts.size == 1 and spaced.drawing().offset == (1, 2) and spaced.advance == 3
 }
 
 fn complaint(text: Str) -> Text {

@@ -31,7 +31,7 @@ pub spec fn bottoms_out(definitions: [Definition], position: Int, depth: Int) ->
   }
 }
 
-// A definition has ink wherever its rows do, or a definition that it uses.
+// A definition has ink wherever it has its own, or a definition that it uses does.
 pub spec fn drawn_ink(
   definitions: [Definition],
   position: Int,
@@ -63,8 +63,9 @@ pub spec fn drawn_advance(definitions: [Definition], position: Int, depth: Int) 
 
 pub spec fn own_advance(definition: Definition) -> Int? {
   if definition.advance is some(advance) { return Int(advance) }
-  row = try definition.rows.first()
-  (left, _) = definition.offset else (0, 0)
+  :drawn(drawing) = definition.ink else return none
+  row = try drawing.rows.first()
+  (left, _) = drawing.offset else (0, 0)
   max(left + row.size, 0)
 }
 
