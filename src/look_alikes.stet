@@ -4,8 +4,8 @@ part look_alikes_proofs
 import ./bitmap { Area, Bitmap, Point }
 import ./font { Font, Glyph, GlyphId, Kerning, Part }
 import ./meaning {
-  advance_of, agrees_with, glyph_ink, is_built_alike, keeps_parts_of, kerning_of, letter_area,
-  letter_ink,
+  advance_of, agrees_with, is_built_alike, keeps_parts_of, kerning_of, letter_area, letter_ink,
+  same_letter_ink,
 }
 
 // What look-alikes have in common. Each part is named by the first of its own look-alikes.
@@ -82,7 +82,7 @@ fn with_first_parts(font: Font, looks: [GlyphId]) -> Font {
   proved require looks.size == font.glyphs.size and are_looks_of(font, looks)
   claim result.height == font.height and result.kerning == font.kerning
   claim result.characters.is_empty() and result.glyphs.size == font.glyphs.size
-  claim are_copies(font, result, looks)
+  claim are_copies_with_first_parts(font, result, looks)
   claim every _, id in font.characters { have_same_classes(result.glyphs[id], font.glyphs[id]) }
 
   // That first one has to stay ahead of its users. If it's no letter, it's never kerned, so it
@@ -94,7 +94,7 @@ fn with_first_parts(font: Font, looks: [GlyphId]) -> Font {
   for id, glyph in font.glyphs {
     invariant copied.height == font.height and copied.kerning == font.kerning
     invariant copied.characters.is_empty() and copied.glyphs.size == id
-    invariant are_copies(font, copied, looks)
+    invariant are_copies_with_first_parts(font, copied, looks)
     invariant every done in 0..id {
       if letters.has(done) { have_same_classes(copied.glyphs[done], font.glyphs[done]) }
     }

@@ -41,7 +41,7 @@ spec fn are_looks_of(font: Font, looks: [GlyphId]) -> Bool {
 }
 
 // Each glyph of `copied` is the font's, but for its classes and the numbers of its parts.
-spec fn are_copies(font: Font, copied: Font, looks: [GlyphId]) -> Bool {
+spec fn are_copies_with_first_parts(font: Font, copied: Font, looks: [GlyphId]) -> Bool {
   copied.glyphs.size <= font.glyphs.size and every id, glyph in copied.glyphs {
     glyph.advance == font.glyphs[id].advance
       and glyph.drawing == font.glyphs[id].drawing
@@ -72,9 +72,15 @@ spec fn Role.stands_for(self, glyph: Glyph, kerning: Kerning) -> Bool {
     }
 }
 
-proof fn same_parts(font: Font, shared: Font, looks: [GlyphId], id: Int, other_id: Int) {
+proof fn look_alike_is_built_alike(
+  font: Font,
+  shared: Font,
+  looks: [GlyphId],
+  id: Int,
+  other_id: Int,
+) {
   require looks.size == font.glyphs.size, shared.glyphs.size == looks.size
-  require are_looks_of(font, looks), are_copies(font, shared, looks)
+  require are_looks_of(font, looks), are_copies_with_first_parts(font, shared, looks)
   require 0 <= id < looks.size, 0 <= other_id < looks.size, looks[id] == looks[other_id]
   claim is_built_alike(font.glyphs, id, shared.glyphs, other_id)
   decreases id
@@ -82,27 +88,19 @@ proof fn same_parts(font: Font, shared: Font, looks: [GlyphId], id: Int, other_i
   prove every at, part in font.glyphs[id].parts {
     is_built_alike(font.glyphs, part.glyph, shared.glyphs, shared.glyphs[other_id].parts[at].glyph)
   } by {
-    same_parts(font, shared, looks, part.glyph, shared.glyphs[other_id].parts[at].glyph)
-  }
-}
-
-proof fn same_ink(font: Font, shared: Font, id: Int, other_id: Int, x: Int, y: Int) {
-  require is_built_alike(font.glyphs, id, shared.glyphs, other_id)
-  claim glyph_ink(shared.glyphs, other_id, x, y) == glyph_ink(font.glyphs, id, x, y)
-  decreases max(id, 0)
-
-  parts = shared.glyphs[other_id].parts
-  prove every at, part in font.glyphs[id].parts {
-    glyph_ink(shared.glyphs, parts[at].glyph, x - part.dx, y - part.dy)
-      == glyph_ink(font.glyphs, part.glyph, x - part.dx, y - part.dy)
-  } by {
-    same_ink(font, shared, part.glyph, parts[at].glyph, x - part.dx, y - part.dy)
+    look_alike_is_built_alike(
+      font,
+      shared,
+      looks,
+      part.glyph,
+      shared.glyphs[other_id].parts[at].glyph,
+    )
   }
 }
 
 proof fn letters_stay_alike(font: Font, shared: Font, looks: [GlyphId]) {
   require looks.size == font.glyphs.size, shared.glyphs.size == looks.size
-  require are_looks_of(font, looks), are_copies(font, shared, looks)
+  require are_looks_of(font, looks), are_copies_with_first_parts(font, shared, looks)
   require every c, new_id in shared.characters {
     font.characters.get(c) is some(id) and looks[id] == looks[new_id]
   }
@@ -114,15 +112,15 @@ proof fn letters_stay_alike(font: Font, shared: Font, looks: [GlyphId]) {
     every p: Point {
       letter_ink(shared, c, p.x, p.y) == letter_ink(font, c, p.x, p.y)
     }
-  } by {
-    same_ink(font, shared, font.characters[c], shared.characters[c], p.x, p.y)
   }
 
   prove every c, id in shared.characters {
     is_built_alike(font.glyphs, font.characters[c], shared.glyphs, id)
   } by {
-    same_parts(font, shared, looks, font.characters[c], id)
+    look_alike_is_built_alike(font, shared, looks, font.characters[c], id)
   }
+
+  same_letter_ink(shared, font)
 }
 
 proof fn kerning_stays(font: Font, shared: Font, roles: [Role]) {

@@ -1,5 +1,7 @@
 // What a text looks like in a font. These definitions never run: the renderer is proved to draw
 // what they say, and the subsetter to preserve it.
+part meaning_proofs
+
 import ./bitmap { Area, Point }
 import ./font { Font, Glyph }
 

@@ -5,8 +5,8 @@ import ./bitmap { Point }
 import ./font { Class, Font, Glyph, GlyphId, Kerning, Part, max_classes }
 import ./look_alikes { share_look_alikes }
 import ./meaning {
-  advance_of, agrees_with, can_draw, frame_of, glyph_ink, has_no_idle_class, is_built_alike,
-  is_used, keeps_parts_of, kerning_of, letter_area, letter_ink, pen_at, shares_only_alike, text_ink,
+  advance_of, agrees_with, can_draw, frame_of, has_no_idle_class, is_built_alike, is_used,
+  keeps_parts_of, kerning_of, letter_area, pen_at, same_letter_ink, shares_only_alike, text_ink,
 }
 import ./render { Line, Renderer, max_text_size }
 
@@ -92,20 +92,13 @@ pub fn keep_only(full: Font, wanted: Set<Char>) -> Font {
 
   prove every c, _ in small.characters { letter_area(small, c) == letter_area(full, c) }
   prove every c, _ in small.characters { advance_of(small, c) == advance_of(full, c) }
-  prove every c, _ in small.characters {
-    every p: Point {
-      letter_ink(small, c, p.x, p.y) == letter_ink(full, c, p.x, p.y)
-    }
-  } by {
-    same_ink(full, small, new_ids, full.characters[c], p.x, p.y)
-  }
-
   prove every c, id in small.characters {
     is_built_alike(full.glyphs, full.characters[c], small.glyphs, id)
   } by {
-    same_parts(full, small, new_ids, full.characters[c])
+    copy_is_built_alike(full, small, new_ids, full.characters[c])
   }
 
+  proof same_letter_ink(small, full)
   prove every left, _ in small.characters {
     every right, _ in small.characters {
       kerning_of(small, left, right) == kerning_of(full, left, right)
@@ -282,7 +275,7 @@ fn copy_glyphs(
   claim identical(small.characters, old small.characters)
   claim result.size == full.glyphs.size
   claim every id, new_id in result { (new_id is not none) == is_needed[id] }
-  claim are_copies(full.glyphs, small.glyphs, result)
+  claim are_renumbered_copies(full.glyphs, small.glyphs, result)
   claim every id, new_id in result {
     if new_id is some(n) { small.bounds.get(n) == full.bounds[id] }
   }
@@ -301,7 +294,7 @@ fn copy_glyphs(
     invariant small.height == old small.height and small.kerning == old small.kerning
     invariant identical(small.characters, old small.characters)
     invariant every done, new_id in new_ids { (new_id is not none) == is_needed[done] }
-    invariant are_copies(full.glyphs, small.glyphs, new_ids)
+    invariant are_renumbered_copies(full.glyphs, small.glyphs, new_ids)
     invariant every n in 0..small.glyphs.size {
       any new_id in new_ids { new_id is some(m) and m == n }
     }

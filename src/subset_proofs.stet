@@ -23,13 +23,15 @@ spec fn is_renumbered(original: Class?, copied: Class?, kept: [Class]) -> Bool {
 
 // Each glyph that has a new number is there unchanged, but for the numbers of its parts and
 // classes.
-spec fn are_copies(full: [Glyph], small: [Glyph], new_ids: [GlyphId?]) -> Bool {
+spec fn are_renumbered_copies(full: [Glyph], small: [Glyph], new_ids: [GlyphId?]) -> Bool {
   new_ids.size <= full.size and every id, new_id in new_ids {
-    if new_id is some(n) { n < small.size and is_copy(full[id], small[n], new_ids) }
+    if new_id is some(n) {
+      n < small.size and is_renumbered_copy(full[id], small[n], new_ids)
+    }
   }
 }
 
-spec fn is_copy(original: Glyph, copied: Glyph, new_ids: [GlyphId?]) -> Bool {
+spec fn is_renumbered_copy(original: Glyph, copied: Glyph, new_ids: [GlyphId?]) -> Bool {
   copied.advance == original.advance
     and copied.drawing == original.drawing
     and copied.parts.size == original.parts.size
@@ -48,32 +50,15 @@ spec fn is_part_of_any(glyphs: [Glyph], is_flagged: [Bool], id: Int) -> Bool {
 }
 
 proof fn part_stays_used(full: Font, small: Font, new_ids: [GlyphId?], is_needed: [Bool], id: Int) {
-  require are_copies(full.glyphs, small.glyphs, new_ids), 0 <= id < new_ids.size
+  require are_renumbered_copies(full.glyphs, small.glyphs, new_ids), 0 <= id < new_ids.size
   require new_ids.size == is_needed.size,
     every at, new_id in new_ids { (new_id is not none) == is_needed[at] }
   require is_part_of_any(full.glyphs, is_needed, id)
   claim if new_ids[id] is some(n) { is_used(small, n) }
 }
 
-proof fn same_ink(full: Font, small: Font, new_ids: [GlyphId?], id: Int, x: Int, y: Int) {
-  require are_copies(full.glyphs, small.glyphs, new_ids), 0 <= id < new_ids.size
-  claim if new_ids[id] is some(n) {
-    glyph_ink(small.glyphs, n, x, y) == glyph_ink(full.glyphs, id, x, y)
-  }
-
-  decreases id
-
-  n = new_ids[id] else return
-  prove every at, part in full.glyphs[id].parts {
-    glyph_ink(small.glyphs, small.glyphs[n].parts[at].glyph, x - part.dx, y - part.dy)
-      == glyph_ink(full.glyphs, part.glyph, x - part.dx, y - part.dy)
-  } by {
-    same_ink(full, small, new_ids, part.glyph, x - part.dx, y - part.dy)
-  }
-}
-
-proof fn same_parts(full: Font, small: Font, new_ids: [GlyphId?], id: Int) {
-  require are_copies(full.glyphs, small.glyphs, new_ids), 0 <= id < new_ids.size
+proof fn copy_is_built_alike(full: Font, small: Font, new_ids: [GlyphId?], id: Int) {
+  require are_renumbered_copies(full.glyphs, small.glyphs, new_ids), 0 <= id < new_ids.size
   claim if new_ids[id] is some(n) { is_built_alike(full.glyphs, id, small.glyphs, n) }
   decreases id
 
@@ -81,7 +66,7 @@ proof fn same_parts(full: Font, small: Font, new_ids: [GlyphId?], id: Int) {
   prove every at, part in full.glyphs[id].parts {
     is_built_alike(full.glyphs, part.glyph, small.glyphs, small.glyphs[n].parts[at].glyph)
   } by {
-    same_parts(full, small, new_ids, part.glyph)
+    copy_is_built_alike(full, small, new_ids, part.glyph)
   }
 }
 
