@@ -9,20 +9,21 @@ pub proof fn same_letter_ink(small: Font, full: Font) {
       letter_ink(small, c, p.x, p.y) == letter_ink(full, c, p.x, p.y)
     }
   } by {
-    same_glyph_ink(full.glyphs, full.characters[c], small.glyphs, small.characters[c], p.x, p.y)
+    same_glyph_ink(full, full.characters[c], small, small.characters[c], p.x, p.y)
   }
 }
 
-proof fn same_glyph_ink(glyphs: [Glyph], id: Int, others: [Glyph], other_id: Int, x: Int, y: Int) {
-  require is_built_alike(glyphs, id, others, other_id)
-  claim glyph_ink(others, other_id, x, y) == glyph_ink(glyphs, id, x, y)
+// It takes fonts and not lists of glyphs, since it relies on parts coming before their users.
+proof fn same_glyph_ink(font: Font, id: Int, other: Font, other_id: Int, x: Int, y: Int) {
+  require is_built_alike(font.glyphs, id, other.glyphs, other_id)
+  claim glyph_ink(other.glyphs, other_id, x, y) == glyph_ink(font.glyphs, id, x, y)
   decreases max(id, 0)
 
-  parts = others[other_id].parts
-  prove every at, part in glyphs[id].parts {
-    glyph_ink(others, parts[at].glyph, x - part.dx, y - part.dy)
-      == glyph_ink(glyphs, part.glyph, x - part.dx, y - part.dy)
+  parts = other.glyphs[other_id].parts
+  prove every at, part in font.glyphs[id].parts {
+    glyph_ink(other.glyphs, parts[at].glyph, x - part.dx, y - part.dy)
+      == glyph_ink(font.glyphs, part.glyph, x - part.dx, y - part.dy)
   } by {
-    same_glyph_ink(glyphs, part.glyph, others, parts[at].glyph, x - part.dx, y - part.dy)
+    same_glyph_ink(font, part.glyph, other, parts[at].glyph, x - part.dx, y - part.dy)
   }
 }
