@@ -23,7 +23,7 @@ pub fn share_look_alikes(font: Font) -> Font {
   claim keeps_parts_of(result, font)
 
   looks = first_look_alikes(font)
-  var shared = with_first_parts(font, looks)
+  var shared = copy_for_sharing(font, looks, class_lenders(font, looks))
   roles = roles_in(shared, looks)
   firsts = first_equals(roles)
   spec unassigned = shared
@@ -77,36 +77,52 @@ fn first_parts(glyph: Glyph, looks: [GlyphId]) -> List<Part> {
   glyph.parts.map(part => Part { ..part, glyph: looks[part.glyph] })
 }
 
-// Copies the glyphs, with each part replaced by the first of its look-alikes.
-fn with_first_parts(font: Font, looks: [GlyphId]) -> Font {
+// For each glyph, the one whose kerning classes it's to have. A letter keeps its own.
+//
+// Look-alikes are stored as the first of them, since that has to stay ahead of the glyphs that use
+// it. If it's only a part, such as a ring that looks like a later o, then the o can't share it
+// unless it has the o's classes. So it borrows them, which changes no spacing, as a part is never
+// kerned.
+fn class_lenders(font: Font, looks: [GlyphId]) -> List<Int> {
+  proved require looks.size == font.glyphs.size
+  claim result.size == font.glyphs.size
+  claim every _, id in font.characters { result[id] == id }
+
+  letters = Set.of(font.characters.values())
+  letter_like = Map.of(font.characters.values(), id => (looks[id], id))
+  List.filled_by(font.glyphs.size, id => if letters.has(id) {
+    id
+  } else {
+    letter_like.get(id) else id
+  })
+}
+
+// Copies the glyphs, each with the classes of its lender, and with each part replaced by the first
+// of its look-alikes. The copy has no characters yet.
+fn copy_for_sharing(font: Font, looks: [GlyphId], lenders: [Int]) -> Font {
   proved require looks.size == font.glyphs.size and are_looks_of(font, looks)
   claim result.height == font.height and result.kerning == font.kerning
   claim result.characters.is_empty() and result.glyphs.size == font.glyphs.size
   claim are_copies_with_first_parts(font, result, looks)
-  claim every _, id in font.characters { have_same_classes(result.glyphs[id], font.glyphs[id]) }
-
-  // That first one has to stay ahead of its users. If it's no letter, it's never kerned, so it
-  // takes the classes of a letter that looks like it, which can then share it.
-  letters = Set.of(font.characters.values())
-  letter_like = Map.of(font.characters.values(), id => (looks[id], id))
+  claim every id, glyph in result.glyphs { have_same_classes(glyph, font.glyphs[lenders[id]]) }
 
   var copied = Font(font.height, font.kerning)
   for id, glyph in font.glyphs {
     invariant copied.height == font.height and copied.kerning == font.kerning
     invariant copied.characters.is_empty() and copied.glyphs.size == id
     invariant are_copies_with_first_parts(font, copied, looks)
-    invariant every done in 0..id {
-      if letters.has(done) { have_same_classes(copied.glyphs[done], font.glyphs[done]) }
+    invariant every done, each in copied.glyphs {
+      have_same_classes(each, font.glyphs[lenders[done]])
     }
 
-    kerned = font.glyphs[if letters.has(id) { id } else { letter_like.get(id) else id }]
+    lender = font.glyphs[lenders[id]]
     _ = copied.add_checked_glyph(
       Glyph {
         advance: glyph.advance,
         drawing: glyph.drawing,
         parts: first_parts(glyph, looks),
-        left_class: kerned.left_class,
-        right_class: kerned.right_class,
+        left_class: lender.left_class,
+        right_class: lender.right_class,
       },
       font.bounds[id],
     )
