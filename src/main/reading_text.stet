@@ -1,0 +1,40 @@
+// Reads the user's text, from files of strings and from arguments.
+part of main
+
+fn read_strings(files: [cli.File]) -> Usage {
+  claim if succeeds {
+    every file in files { io.read_text(file.path()) returned _ }
+  }
+
+  claim if succeeds {
+    every c: Char { result.has(c) == is_in_files(c) }
+  }
+
+  var usage = Usage()
+  for file in files {
+    usage.add(printf.replace_control_chars(file.text()), io.read_text(file.path()).lines())
+  }
+
+  usage
+}
+
+// Its lines all end in a plain LF.
+fn text_of(argument: cli.AnyText) -> Text {
+  as_text(system.raw_name_bytes(argument.text())).replace("\r\n", "\n")
+}
+
+// An argument isn't a file, so a U+FEFF at its start is a character, which `lines` would drop.
+fn lines_of(argument: Str) -> List<Str> { argument.split('\n').list() }
+
+fn as_text(bytes: [u8]) -> Text {
+  bytes.utf8() else fail Failure { message: "the text isn't UTF-8" }
+}
+
+// Whether a character is on some line of a text file that has been read.
+spec fn is_in_files(character: Char) -> Bool {
+  any io.read_text returned text { appears_in(text.lines(), character) }
+}
+
+spec fn is_in_arguments(character: Char) -> Bool {
+  any text_of returned text { appears_in(lines_of(text), character) }
+}
