@@ -8,17 +8,21 @@ fn read_inputs(file: cli.File, out: Path) -> Inputs {
   claim if succeeds { are_read_from(result, file, out) }
 
   bytes = io.read(file.path())
-  if bdf.is_bdf(bytes) {
-    only_import = Import { line: 1, file: file.text() }
-    return Inputs {
-      source: Source { imports: [only_import] },
-      imported: [Imported(file.text(), bytes)],
-    }
-  }
+  if bdf.is_bdf(bytes) { return bdf_by_itself(file.text(), bytes) }
 
   parsed = parse(bytes.utf8() else fail io.error(file.path(), :not_utf8))
   imported = parsed.imports.map(each => read_import(name_beside(file, each.file), each.line, out))
   Inputs { source: parsed, imported }
+}
+
+// A BDF is built as a source with only that import is, so that both give the same font. There's no
+// real `import` line, so a mistake that belongs on one, such as a height that's out of range, is
+// reported on the BDF's first line.
+fn bdf_by_itself(name: Str, bytes: [u8]) -> Inputs {
+  Inputs {
+    source: Source { imports: [Import { line: 1, file: name }] },
+    imported: [Imported(name, bytes)],
+  }
 }
 
 // Unless it's absolute, `name` is found from the folder that `file` is in.

@@ -18,15 +18,16 @@ fn read_strings(files: [cli.File]) -> Usage {
   usage
 }
 
-// Its lines all end in a plain LF.
-fn text_of(argument: cli.AnyText) -> Text {
-  as_text(system.raw_name_bytes(argument.text())).replace("\r\n", "\n")
+// The text of a TEXT or a `--keep`, with each CR LF made a plain LF.
+fn read_argument(argument: cli.AnyText) -> Text {
+  decode_utf8(system.raw_name_bytes(argument.text())).replace("\r\n", "\n")
 }
 
-// An argument isn't a file, so a U+FEFF at its start is a character, which `lines` would drop.
-fn lines_of(argument: Str) -> List<Str> { argument.split('\n').list() }
+// Splits that text into lines. An argument isn't a file, so a U+FEFF at its start is a character,
+// which `lines` would drop.
+fn split_argument(argument: Str) -> List<Str> { argument.split('\n').list() }
 
-fn as_text(bytes: [u8]) -> Text {
+fn decode_utf8(bytes: [u8]) -> Text {
   bytes.utf8() else fail Failure { message: "the text isn't UTF-8" }
 }
 
@@ -35,6 +36,7 @@ spec fn is_in_files(character: Char) -> Bool {
   any io.read_text returned text { appears_in(text.lines(), character) }
 }
 
+// Whether it's on some line of an argument that has been read.
 spec fn is_in_arguments(character: Char) -> Bool {
-  any text_of returned text { appears_in(lines_of(text), character) }
+  any read_argument returned text { appears_in(split_argument(text), character) }
 }

@@ -4,9 +4,11 @@ part of main
 fn render(font_name: cli.File, texts: [cli.AnyText], is_ascii: Bool) {
   font = load(font_name).font
   lines = if texts.is_empty() {
-    as_text(io.read_stdin()).lines().map(line => line.char_list())
+    decode_utf8(io.read_stdin()).lines().map(line => line.char_list())
   } else {
-    texts.flat_map(argument => lines_of(text_of(argument)).map(line => line.char_list()))
+    texts.flat_map(
+      argument => split_argument(read_argument(argument)).map(line => line.char_list())
+    )
   }
 
   warn_of(font.lacking(lines.flatten()))

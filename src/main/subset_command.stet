@@ -8,7 +8,7 @@ fn cut_down(font_name: cli.File, strings: [cli.File], extra: [cli.AnyText], out:
   }
 
   claim before save(_, _) {
-    every argument in extra { text_of(argument) returned _ }
+    every argument in extra { read_argument(argument) returned _ }
   }
 
   // What's saved has just those of their characters that the full font has, and draws them alike.
@@ -76,7 +76,7 @@ fn wanted_characters(files: [cli.File], extra: [cli.AnyText]) -> List<Char> {
   }
 
   claim if succeeds {
-    every argument in extra { text_of(argument) returned _ }
+    every argument in extra { read_argument(argument) returned _ }
   }
 
   claim if succeeds {
@@ -87,7 +87,7 @@ fn wanted_characters(files: [cli.File], extra: [cli.AnyText]) -> List<Char> {
   for argument in extra {
     invariant every c: Char { usage.has(c) == (is_in_files(c) or is_in_arguments(c)) }
 
-    usage.add("--keep", lines_of(text_of(argument)))
+    usage.add("--keep", split_argument(read_argument(argument)))
   }
 
   usage.characters()
