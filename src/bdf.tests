@@ -1,3 +1,5 @@
+import ./parsing { verdict_of }
+
 const sample = """
   STARTFONT 2.1
   SIZE 7 75 75
@@ -72,15 +74,14 @@ test "a file that's cut off anywhere is refused" {
   expect parse(file).letters.size == 2
 }
 
-fn verdict_on(file: Str) -> Text {
-  _ = parse(file) catch mistake { return "{mistake.line}: {mistake.message}" }
-  "accepted"
+fn complaint(file: Str) -> Text {
+  verdict_of(() => { _ = parse(file) })
 }
 
 // What's said of the sample once `part` has been replaced.
-fn complaint(part: Str, by: Str) -> Text { verdict_on(sample.replace(part, by)) }
+fn complaint_after_edit(part: Str, by: Str) -> Text { complaint(sample.replace(part, by)) }
 
-test complaint {
+test complaint_after_edit {
   "\"ISO10646\"", "iso10646"                     => "accepted"
   "ISO10646", "Iso8859"                          => "accepted"
   "ISO10646", ""                                 => "accepted"
@@ -160,7 +161,7 @@ test "a glyph can repeat any line but its code, its advance and its box" (extras
     if Extra.all.any(extra => extra.can_repeat and extra.text == line) { continue }
     keyword = line.cut(' ').0
     if seen.has(keyword) {
-      expect verdict_on(file) == "{18 + index}: the glyph on line 17 has a second {keyword}"
+      expect complaint(file) == "{18 + index}: the glyph on line 17 has a second {keyword}"
       return
     }
 
@@ -220,7 +221,7 @@ test "a font is refused just if the set that it names isn't Unicode" (
     header.push("CHARSET_ENCODING \"{charset.encoding}\"")
   }
 
-  verdict = verdict_on(with_header(header, stray_names.map(name => name.line())))
+  verdict = complaint(with_header(header, stray_names.map(name => name.line())))
   (charset, place) = if properties is some(given) and given != :unnamed {
     (given, "{names.size + 3}: the")
   } else if names.last() is some(name) and name.family.dashes == 14 {
@@ -236,8 +237,8 @@ test "a font is refused just if the set that it names isn't Unicode" (
 
 test "a FONT line stands for the encoding too, and never for the encoding alone" {
   latin = "FONT -Misc-Tiny-Medium-R-Normal--7-70-75-75-P-30-ISO8859-1"
-  expect verdict_on(with_header([latin, "CHARSET_ENCODING \"5\""], [])) == "accepted"
-  expect verdict_on(with_header([latin, "CHARSET_REGISTRY \"ISO8859\""], []))
+  expect complaint(with_header([latin, "CHARSET_ENCODING \"5\""], [])) == "accepted"
+  expect complaint(with_header([latin, "CHARSET_REGISTRY \"ISO8859\""], []))
     == "4: the character set is ISO8859, and only ISO10646 and ISO8859-1 are Unicode"
 }
 
@@ -251,7 +252,7 @@ test "a second font is refused wherever it begins" {
   for at in opening + 1..lines.size {
     for kept in 0..=lines[at].cut(' ').0.size {
       file = "{lines[..at].join(ending)}{ending}{lines[at][..kept]}{second}"
-      expect verdict_on(file)
+      expect complaint(file)
         == "{at + 1}: a second font begins here, so import each font from its own file"
     }
   }
@@ -289,9 +290,9 @@ test "a font is refused on the first line of its header that calls it gray" (
       else => continue
     }
 
-    expect verdict_on(file) == "{at + 3}: this is a gray font, {reason}"
+    expect complaint(file) == "{at + 3}: this is a gray font, {reason}"
     return
   }
 
-  expect verdict_on(file) == "accepted"
+  expect complaint(file) == "accepted"
 }

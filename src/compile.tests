@@ -1,16 +1,10 @@
 import ./bitmap { Area }
-import ./render { Renderer }
+import ./parsing { verdict_of }
+import ./render { drawn }
 import ./source { parse }
-import ./terminal_art { as_ascii }
-
-fn drawn(font: Font, text: Str) -> Text { as_ascii(Renderer(font).draw(text.char_list()).image) }
 
 fn complaint(text: Str) -> Text {
-  _ = compile(parse("height 3\n{text}")) catch mistake {
-    return "{mistake.line}: {mistake.message}"
-  }
-
-  "accepted"
+  verdict_of(() => { _ = compile(parse("height 3\n{text}")) })
 }
 
 test "a drawing is cropped to its ink, and stays where it was drawn" {

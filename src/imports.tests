@@ -1,8 +1,8 @@
 import ./compile { compile }
 import ./font { Font }
-import ./render { Renderer }
+import ./parsing { verdict_of }
+import ./render { drawn }
 import ./source { parse }
-import ./terminal_art { as_ascii }
 
 fn glyph(character: Char, advance: Int, box: Str, rows: Str = "") -> Text {
   "STARTCHAR\nENCODING {Int(character)}\nDWIDTH {advance} 0\nBBX {box}\nBITMAP\n{rows}\nENDCHAR\n"
@@ -22,14 +22,8 @@ fn built(text: Str, files: [Text]) -> Font {
   compile(parsed, imported)
 }
 
-fn drawn(font: Font, text: Str) -> Text { as_ascii(Renderer(font).draw(text.char_list()).image) }
-
 fn complaint(text: Str, files: [Text]) -> Text {
-  _ = built(text, files) catch mistake {
-    return "{mistake.file else "source"}:{mistake.line}: {mistake.message}"
-  }
-
-  "accepted"
+  verdict_of(() => { _ = built(text, files) })
 }
 
 test "imports share the first one's baseline, or the one that's given" {
@@ -50,8 +44,7 @@ test "a letter of the source wins, and then the first import, in parts and class
   font = built(each("{own}import 0\nimport 1", "import 0\nimport 1\nimport 0\n{own}"), files)
   expect drawn(font, "adcb") == "##.##...\n...#..#.\n.....#..\n"
   expect font.glyphs.size == 4 and font.characters.size == 5
-  expect complaint("import 0\nletter a\nuse a", files)
-    == "source:2: `a` is assembled from itself: a -> a"
+  expect complaint("import 0\nletter a\nuse a", files) == "2: `a` is assembled from itself: a -> a"
 }
 
 fn verdict(advance: Int, box: Str, rows: Str) -> Text {
@@ -90,5 +83,5 @@ test "a height that's worked out has a line's limits" {
 
   (ascent, descent) = each((0, 0), (128, 1), (Int.max_value(), Int.max_value()))
   expect complaint("\nimport 0", [bdf_of("", ascent, descent)])
-    == "source:2: 0 makes the height {i128(ascent) + descent}, which isn't from 1 to 128"
+    == "2: 0 makes the height {i128(ascent) + descent}, which isn't from 1 to 128"
 }

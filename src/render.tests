@@ -1,8 +1,13 @@
 import ./font { Kerning, Part }
 import ./terminal_art { as_ascii }
 
+// The text as `render --ascii` prints it.
+pub fn drawn(font: Font, text: Str) -> Text {
+  as_ascii(Renderer(font).draw(text.char_list()).image)
+}
+
 // l is a bar, and i is the lower half of one with a dot that pokes out above the line.
-fn sample() -> Renderer {
+fn sample() -> Font {
   var font = Font(3, Kerning { column_count: 1, rows: [[-1]] })
   bar = Bitmap.of_pixels([(0, 0), (0, 1), (0, 2)])
   dot = font.add_glyph(Glyph { advance: 0, drawing: Bitmap.of_pixels([(0, 0)]) })
@@ -15,12 +20,12 @@ fn sample() -> Renderer {
   }
 
   font.assign('i', font.add_glyph(i))
-  Renderer(font)
+  font
 }
 
-fn drawn(text: Str) -> Text { as_ascii(sample().draw(text.char_list()).image) }
+fn drawn_in_sample(text: Str) -> Text { drawn(sample(), text) }
 
-test drawn {
+test drawn_in_sample {
   "ll" => "#..#..\n#..#..\n#..#..\n"
   "li" => ".#..\n#...\n#.#.\n#.#.\n"          // Kerned, and the image grows upward for the dot.
   "il" => "#.....\n...#..\n.#.#..\n.#.#..\n"  // Not kerned, and the dot overhangs on the left.
@@ -37,5 +42,5 @@ test "parts that share parts don't take exponential time" {
   }
 
   font.assign('-', id)
-  expect as_ascii(Renderer(font).draw(['-']).image) == "#".repeat(101) + "\n"
+  expect drawn(font, "-") == "#".repeat(101) + "\n"
 }

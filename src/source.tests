@@ -1,3 +1,5 @@
+import ./parsing { verdict_of }
+
 test "every kind of line in a definition" {
   text = """
     // A sample.
@@ -115,8 +117,7 @@ test "only rows have to come before a blank line" {
 }
 
 fn complaint(text: Str) -> Text {
-  _ = parse(text) catch mistake { return "{mistake.line}: {mistake.message}" }
-  "accepted"
+  verdict_of(() => { _ = parse(text) })
 }
 
 test complaint {
