@@ -1,4 +1,5 @@
 import ./parsing { verdict_of }
+import ./sample_bdfs { bdf_of, glyph }
 
 const sample = """
   STARTFONT 2.1
@@ -113,6 +114,8 @@ test complaint_after_edit {
   "0\nBITMAP", "0"                               => "17: this glyph has no BITMAP"
   "A8\nENDCHAR", "A8"                            => "9: this glyph has no ENDCHAR"
   "ENDCHAR\nENDFONT", "ENDFONT"                  => "17: this glyph has no ENDCHAR"
+  "STARTCHAR space", "STARTCHAR"                 => "accepted"
+  "BITMAP\nENDCHAR", "BITMAP\n\nENDCHAR"         => "accepted"
   "STARTCHAR space", ""                          => "20: this BITMAP's glyph has no STARTCHAR"
   "A8", ""                                       => "16: the BITMAP has 1 row, but BBX gives 2"
   "A8", "A8\n00\n00"                             => "16: the BITMAP has 4 rows, but BBX gives 2"
@@ -177,9 +180,8 @@ test "a glyph can repeat any line but its code, its advance and its box" (extras
 
 // A font of one glyph, kept or skipped. `header` begins on line 3.
 fn with_header(header: [Text], below_glyph: [Text]) -> Text {
-  glyph = "STARTCHAR a\nENCODING {each(97, -1)}\nDWIDTH 1 0\nBBX 0 0 0 0\nBITMAP\nENDCHAR"
-  start: List<Text> = ["STARTFONT 2.1", "FONTBOUNDINGBOX 1 1 0 0"]
-  (start + header + [glyph] + below_glyph + ["ENDFONT"]).join("\n")
+  box: List<Text> = ["FONTBOUNDINGBOX 1 1 0 0"]
+  bdf_of(box + header, [glyph(each(some('a'), none), 1, "0 0 0 0")] + below_glyph)
 }
 
 table Charset | registry: Str   | encoding: Str | is_accepted: Bool {

@@ -2,15 +2,12 @@ import ./compile { compile }
 import ./font { Font }
 import ./parsing { verdict_of }
 import ./render { drawn }
+import ./sample_bdfs { bdf_of, glyph }
 import ./source { parse }
 
-fn glyph(character: Char, advance: Int, box: Str, rows: Str = "") -> Text {
-  "STARTCHAR\nENCODING {Int(character)}\nDWIDTH {advance} 0\nBBX {box}\nBITMAP\n{rows}\nENDCHAR\n"
-}
-
-// Its first glyph begins on line 4.
-fn bdf_of(glyphs: Str, ascent: Int = 2, descent: Int = 1) -> Text {
-  "STARTFONT 2.1\nFONT_ASCENT {ascent}\nFONT_DESCENT {descent}\n{glyphs}ENDFONT"
+// Its first glyph begins on line 4, and that glyph's DWIDTH is on line 7.
+fn font_of(glyphs: [Text], ascent: Int = 2, descent: Int = 1) -> Text {
+  bdf_of(["FONT_ASCENT {ascent}", "FONT_DESCENT {descent}"], glyphs)
 }
 
 // An import's name is its position among `files`.
@@ -27,7 +24,10 @@ fn complaint(text: Str, files: [Text]) -> Text {
 }
 
 test "imports share the first one's baseline, or the one that's given" {
-  files = [bdf_of(glyph('a', 2, "1 1 0 0", "8")), bdf_of(glyph('b', 3, "2 2 1 -1", "bf\n7F"), 1, 2)]
+  files = [
+    font_of([glyph('a', 2, "1 1 0 0", "8")]),
+    font_of([glyph('b', 3, "2 2 1 -1", "bf 7F")], 1, 2),
+  ]
   expect drawn(built("import 0\nimport 1", files), "ab") == ".....\n#..#.\n....#\n"
   expect drawn(built("import 1\nimport 0", files), "ab") == "#..#.\n....#\n.....\n"
   expect drawn(built("import 0\nbaseline 1\nimport 1", files), "ab") == "#..#.\n....#\n"
@@ -36,8 +36,8 @@ test "imports share the first one's baseline, or the one that's given" {
 
 test "a letter of the source wins, and then the first import, in parts and classes too" {
   files = [
-    bdf_of(glyph('a', 1, "1 1 0 0", "80") + glyph('b', 2, "1 1 0 0", "80")),
-    bdf_of(glyph('b', 9, "1 1 0 1", "80") + glyph('c', 2, "1 1 0 -1", "80")),
+    font_of([glyph('a', 1, "1 1 0 0", "80"), glyph('b', 2, "1 1 0 0", "80")]),
+    font_of([glyph('b', 9, "1 1 0 1", "80"), glyph('c', 2, "1 1 0 -1", "80")]),
   ]
 
   own = "letter z a\n##.\nletter d\nuse b\nuse a\nleft l c\nright r b\nkern l r -1\n"
@@ -48,7 +48,7 @@ test "a letter of the source wins, and then the first import, in parts and class
 }
 
 fn verdict(advance: Int, box: Str, rows: Str) -> Text {
-  files = [bdf_of(glyph('a', advance, box, rows)), bdf_of(glyph('a', 0, "0 0 0 0"))]
+  files = [font_of([glyph('a', advance, box, rows)]), font_of([glyph('a', 0, "0 0 0 0")])]
 
   // A glyph that's replaced is held to no limit.
   expect complaint("import 0\nletter a\n#", files) == "accepted"
@@ -60,16 +60,16 @@ const too_far = "0:4: `a` has ink more than 127 pixels from its origin"
 
 test verdict {
   255, "0 0 0 0", ""                                => "accepted"
-  256, "0 0 0 0", ""                                => "0:6: `a` has an advance of 256, which isn't from 0 to 255"
-  -1, "0 0 0 0", ""                                 => "0:6: `a` has an advance of -1, which isn't from 0 to 255"
+  256, "0 0 0 0", ""                                => "0:7: `a` has an advance of 256, which isn't from 0 to 255"
+  -1, "0 0 0 0", ""                                 => "0:7: `a` has an advance of -1, which isn't from 0 to 255"
   0, "2 1 127 0", "8"                               => "accepted"
   0, "2 1 127 0", "4"                               => too_far
   0, "2 1 -128 0", "4"                              => "accepted"
   0, "2 1 -128 0", "8"                              => too_far
-  0, "1 2 0 128", "0\n8"                            => "accepted"
-  0, "1 2 0 128", "8\n0"                            => too_far
-  0, "1 2 0 -127", "8\n0"                           => "accepted"
-  0, "1 2 0 -127", "0\n8"                           => too_far
+  0, "1 2 0 128", "0 8"                             => "accepted"
+  0, "1 2 0 128", "8 0"                             => too_far
+  0, "1 2 0 -127", "8 0"                            => "accepted"
+  0, "1 2 0 -127", "0 8"                            => too_far
   0, "404 1 -400 0", "{"0".repeat(100)}F"           => "accepted"
   0, "2 1 {Int.max_value()} {Int.min_value()}", "3" => "accepted"
   0, "2 1 {Int.max_value()} {Int.min_value()}", "4" => too_far
@@ -77,11 +77,11 @@ test verdict {
 }
 
 test "a height that's worked out has a line's limits" {
-  expect built("import 0", [bdf_of("", 130, -2)]).height == 128
-  expect built("import 0\nbaseline 0", [bdf_of("", 200, 1)]).height == 1
-  expect built("import 0\nheight 9", [bdf_of("", 200, 1)]).height == 9
+  expect built("import 0", [font_of([], 130, -2)]).height == 128
+  expect built("import 0\nbaseline 0", [font_of([], 200, 1)]).height == 1
+  expect built("import 0\nheight 9", [font_of([], 200, 1)]).height == 9
 
   (ascent, descent) = each((0, 0), (128, 1), (Int.max_value(), Int.max_value()))
-  expect complaint("\nimport 0", [bdf_of("", ascent, descent)])
+  expect complaint("\nimport 0", [font_of([], ascent, descent)])
     == "2: 0 makes the height {i128(ascent) + descent}, which isn't from 1 to 128"
 }
