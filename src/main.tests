@@ -112,93 +112,3 @@ test "files that can't be used" with scenarios {
     expect read_file("full.txt") == full_source
   })
 }
-
-const example_bdf: Str = embed "../example/tiny.bdf"
-
-const tiny_bdf = """
-  STARTFONT 2.1
-  COMMENT A small sample
-  FONT -Misc-Tiny-Medium-R-Normal--7-70-75-75-P-40-ISO10646-1
-  SIZE 7 75 75
-  FONTBOUNDINGBOX 10 8 -1 -2
-  STARTPROPERTIES 4
-  FONT_ASCENT 5
-  FONT_DESCENT 2
-  CHARSET_REGISTRY "ISO10646"
-  CHARSET_ENCODING "1"
-  ENDPROPERTIES
-  CHARS 7
-  STARTCHAR space
-  ENCODING 32
-  SWIDTH 500 0
-  DWIDTH 2 0
-  BBX 0 0 0 0
-  BITMAP
-  ENDCHAR
-  STARTCHAR zero
-  ENCODING 48
-  SWIDTH 500 0
-  DWIDTH 4 0
-  BBX 3 5 0 0
-  BITMAP
-  E0
-  A0
-  A0
-  A0
-  E0
-  ENDCHAR
-  STARTCHAR T
-  ENCODING 84
-  SWIDTH 500 0
-  DWIDTH 4 0
-  BBX 3 5 0 0
-  BITMAP
-  E0
-  40
-  40
-  40
-  40
-  ENDCHAR
-  STARTCHAR j
-  ENCODING 106
-  SWIDTH 500 0
-  DWIDTH 2 0
-  BBX 2 7 -1 -2
-  BITMAP
-  40
-  00
-  40
-  40
-  40
-  40
-  80
-  ENDCHAR
-  STARTCHAR o
-  ENCODING 111
-  SWIDTH 500 0
-  DWIDTH 4 0
-  BBX 3 3 0 0
-  BITMAP
-  5f
-  bf
-  5f
-  ENDCHAR
-  STARTCHAR emdash
-  ENCODING 8212
-  SWIDTH 500 0
-  DWIDTH 10 0
-  BBX 9 1 0 2
-  BITMAP
-  FF80
-  ENDCHAR
-  STARTCHAR T.alt
-  ENCODING -1
-  SWIDTH 500 0
-  DWIDTH 4 0
-  BBX 1 1 0 0
-  BITMAP
-  80
-  ENDCHAR
-  ENDFONT
-
-  """

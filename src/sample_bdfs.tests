@@ -17,3 +17,29 @@ pub fn glyph(character: Char?, advance: Int?, box: Str, rows: Str = "") -> Text 
   lines.push("ENDCHAR")
   lines.join("\n")
 }
+
+// The number of the one line that reads just so.
+pub fn line_of(text: Str, wanted: Str) -> Int {
+  lines = text.lines()
+  expect lines.count(line => line == wanted) == 1
+  1 + (lines.find_where(line => line == wanted) else panic("it was counted"))
+}
+
+pub const example_bdf: Str = embed "../example/tiny.bdf"
+
+// A header with all that a font editor would write, and an ascent of 5.
+pub fn full_header(registry: Str, encoding: Str, glyph_count: Int) -> List<Text> {
+  [
+    "COMMENT A small sample",
+    "FONT -Misc-Sample-Medium-R-Normal--7-70-75-75-P-40-{registry}-{encoding}",
+    "SIZE 7 75 75",
+    "FONTBOUNDINGBOX 10 8 -1 -2",
+    "STARTPROPERTIES 4",
+    "FONT_ASCENT 5",
+    "FONT_DESCENT 2",
+    "CHARSET_REGISTRY \"{registry}\"",
+    "CHARSET_ENCODING \"{encoding}\"",
+    "ENDPROPERTIES",
+    "CHARS {glyph_count}",
+  ]
+}

@@ -1,4 +1,5 @@
 import server/scenarios { CommandResult, read_file, read_file_bytes, run_command, write_file }
+import ../sample_bdfs { bdf_of, example_bdf, full_header, glyph, line_of }
 
 test "a mistake in the source is named, and leaves the old font alone" with scenarios {
   with_full_font(() => {
@@ -42,6 +43,10 @@ test "a lone CR ends a comment, and a line" with scenarios {
   })
 }
 
+fn font_line(character_set: Str) -> Text {
+  "FONT -Misc-Tiny Sans-Medium-R-Normal--7-70-75-75-P-30-{character_set}"
+}
+
 test "harmless repeats, blank lines, set names and notes are built" with scenarios {
   panel = """
     import latin.bdf
@@ -61,64 +66,37 @@ test "harmless repeats, blank lines, set names and notes are built" with scenari
       use o
 
     """
-  latin = """
-    STARTFONT 2.1
-    COMMENT STARTFONT
-    FONT -Misc-Tiny Sans-Medium-R-Normal--7-70-75-75-P-30-iso8859-1
-    SIZE 7 75 75
-    FONTBOUNDINGBOX 3 3 0 0
-    BITS_PER_PIXEL 1
-    DWIDTH 9 0
-    DWIDTH 5 0
-    CHARS 2
-    STARTCHAR T
-    ENCODING 84
-    SWIDTH 549 0
-    SWIDTH 549 0
-    DWIDTH 4 0
-    BBX 3 3 0 0
-    BITMAP
-    E0
-    40
-    40
-    ENDCHAR
-    STARTCHAR L
-    ENCODING 76
-    BBX 3 3 0 0
-    BITMAP
-    80
-    80
-    E0
-    ENDCHAR
-    ENDFONT
-    Notes follow ENDFONT.
+  latin_header: List<Text> = [
+    "COMMENT STARTFONT",
+    font_line("iso8859-1"),
+    "SIZE 7 75 75",
+    "FONTBOUNDINGBOX 3 3 0 0",
+    "BITS_PER_PIXEL 1",
+    "DWIDTH 9 0",
+    "DWIDTH 5 0",
+    "CHARS 2",
+  ]
 
-    """
-  cyrillic = """
-    STARTFONT 2.1
-    FONT -Misc-Tiny Sans-Medium-R-Normal--7-70-75-75-P-30-KOI8-R
-    FONTBOUNDINGBOX 3 3 0 0
-    STARTPROPERTIES 2
-    CHARSET_REGISTRY "ISO10646"
-    CHARSET_ENCODING "1"
-    ENDPROPERTIES
-    CHARS 1
-    STARTCHAR uni041F
-    ENCODING 1055
-    DWIDTH 4 0
-    BBX 3 3 0 0
-    BITMAP
-    E0
-    A0
-    A0
-    ENDCHAR
-    ENDFONT
+  latin = bdf_of(latin_header, [
+    glyph('T', 4, "3 3 0 0", "E0 40 40").replace("SWIDTH", "SWIDTH 500 0\nSWIDTH"),
+    glyph('L', none, "3 3 0 0", "80 80 E0"),
+  ])
 
-    """
+  cyrillic_header: List<Text> = [
+    font_line("KOI8-R"),
+    "FONTBOUNDINGBOX 3 3 0 0",
+    "STARTPROPERTIES 2",
+    "CHARSET_REGISTRY \"ISO10646\"",
+    "CHARSET_ENCODING \"1\"",
+    "ENDPROPERTIES",
+    "CHARS 1",
+  ]
+
+  cyrillic = bdf_of(cyrillic_header, [glyph('П', 4, "3 3 0 0", "E0 A0 A0")])
 
   with_full_font(() => {
     write_file("panel.txt", panel)
-    write_file("latin.bdf", latin)
+    write_file("latin.bdf", "{latin}Notes follow ENDFONT.\n")
     write_file("cyrillic.bdf", cyrillic)
     expect run_command("build panel.txt -o panel.font")
       == CommandResult { stderr: "5 characters, 5 glyphs, 0 kerning pairs, 144 bytes\n" }
@@ -145,31 +123,29 @@ fn expect_bdf_refused(text: Str, message: Str) {
 }
 
 test "a BDF in another character set, or with a short row or no end, is refused" with scenarios {
-  // Its header, and the T.
-  lines = tiny_bdf.lines()
-  start = (lines[..12] + lines[31..43]).join("\n")
-  underscore = "STARTCHAR underscore\nENCODING 95\nSWIDTH 500 0\nDWIDTH 10 0\nBBX 9 1 0 -1\nBITMAP\nFF\nENDCHAR"
-  (text, message) = each(
+  letter = glyph('T', 4, "3 5 0 0", "E0 40 40 40 40")
+  russian = bdf_of(full_header("KOI8", "R", 1), [letter])
+  short = bdf_of(full_header("ISO8859", "1", 2), [letter, glyph('_', 10, "9 1 0 -1", "FF")])
+  cut_off = bdf_of(full_header("ISO10646", "1", 1), [letter]).replace("ENDFONT\n", "")
+  (text, line, message) = each(
     (
-      "{start}\nENDFONT\n".replace("ISO10646", "KOI8").replace("\"1\"", "\"R\""),
-      "9: the character set is KOI8-R, and only ISO10646 and ISO8859-1 are Unicode",
+      russian,
+      "CHARSET_REGISTRY \"KOI8\"",
+      "the character set is KOI8-R, and only ISO10646 and ISO8859-1 are Unicode",
     ),
-    (
-      "{start}\n{underscore}\nENDFONT\n".replace("ISO10646", "ISO8859"),
-      "31: this row has 8 bits, but BBX gives 9",
-    ),
-    ("{start}\n", "24: there's no ENDFONT, so the file may have been cut off"),
+    (short, "FF", "this row has 8 bits, but BBX gives 9"),
+    (cut_off, "ENDCHAR", "there's no ENDFONT, so the file may have been cut off"),
   )
 
-  expect_bdf_refused(text, message)
+  expect_bdf_refused(text, "{line_of(text, line)}: {message}")
 }
 
 test "a BDF whose lost lines or merge conflict give a glyph two advances is refused"
     with scenarios {
-  lines = example_bdf.lines()
+  from_space_to_t = "BITMAP\nENDCHAR\nSTARTCHAR T\nENCODING 84\n"
   conflict = "<<<<<<< HEAD\nDWIDTH 4 0\n=======\nDWIDTH 9 0\n>>>>>>> wide\nBBX 3 5"
   (text, message) = each(
-    ((lines[..16] + lines[20..]).join("\n"), "18: the glyph on line 12 has a second DWIDTH"),
+    (example_bdf.replace(from_space_to_t, ""), "18: the glyph on line 12 has a second DWIDTH"),
     (
       example_bdf.replace("DWIDTH 4 0\nBBX 3 5", conflict),
       "25: the glyph on line 19 has a second DWIDTH",
@@ -189,24 +165,12 @@ test "a glyph with two boxes is refused even if it's replaced" with scenarios {
 }
 
 test "a BDF whose FONT line alone names another character set is refused" with scenarios {
-  russian = """
-    STARTFONT 2.1
-    FONT -Misc-Tiny Sans-Medium-R-Normal--7-70-75-75-P-30-KOI8-R
-    SIZE 7 75 75
-    FONTBOUNDINGBOX 3 3 0 0
-    CHARS 1
-    STARTCHAR afii10036
-    ENCODING 244
-    DWIDTH 4 0
-    BBX 3 3 0 0
-    BITMAP
-    E0
-    40
-    40
-    ENDCHAR
-    ENDFONT
+  // The code of ô is that of Cyrillic Т in KOI8-R.
+  russian = bdf_of(
+    [font_line("KOI8-R"), "SIZE 7 75 75", "FONTBOUNDINGBOX 3 3 0 0", "CHARS 1"],
+    [glyph('ô', 4, "3 3 0 0", "E0 40 40")],
+  )
 
-    """
   expect_bdf_refused(
     russian,
     "2: the FONT line's character set is KOI8-R, and only ISO10646 and ISO8859-1 are Unicode",
@@ -214,22 +178,7 @@ test "a BDF whose FONT line alone names another character set is refused" with s
 }
 
 test "two BDFs in one file are refused, even if the first lacks its end" with scenarios {
-  second = """
-    STARTFONT 2.1
-    FONTBOUNDINGBOX 3 7 0 0
-    CHARS 1
-    STARTCHAR L
-    ENCODING 76
-    DWIDTH 4 0
-    BBX 3 3 0 0
-    BITMAP
-    80
-    80
-    E0
-    ENDCHAR
-    ENDFONT
-
-    """
+  second = bdf_of(["FONTBOUNDINGBOX 3 7 0 0", "CHARS 1"], [glyph('L', 4, "3 3 0 0", "80 80 E0")])
   (lost, line) = each(("", 56), ("\n", 55), ("ENDFONT\n", 55))
   expect_bdf_refused(
     "{example_bdf.trim_suffix(lost)}{second}",
@@ -238,23 +187,10 @@ test "two BDFs in one file are refused, even if the first lacks its end" with sc
 }
 
 test "a BDF that only BITS_PER_PIXEL calls gray is refused" with scenarios {
-  gray = """
-    STARTFONT 2.1
-    SIZE 7 75 75
-    FONTBOUNDINGBOX 3 3 0 0
-    BITS_PER_PIXEL 4
-    CHARS 1
-    STARTCHAR T
-    ENCODING 84
-    DWIDTH 4 0
-    BBX 3 3 0 0
-    BITMAP
-    FFF0
-    0F00
-    0F00
-    ENDCHAR
-    ENDFONT
+  gray = bdf_of(
+    ["SIZE 7 75 75", "FONTBOUNDINGBOX 3 3 0 0", "BITS_PER_PIXEL 4", "CHARS 1"],
+    [glyph('T', 4, "3 3 0 0", "FFF0 0F00 0F00")],
+  )
 
-    """
   expect_bdf_refused(gray, "4: this is a gray font, since its BITS_PER_PIXEL isn't 1")
 }

@@ -1,33 +1,27 @@
 import file_details
 import server/scenarios { CommandResult, read_file, read_file_bytes, run_command, write_file }
+import ../sample_bdfs { bdf_of, example_bdf, full_header, glyph, line_of }
 
-const extra_bdf = """
-  STARTFONT 2.2
-  FONT extra
-  SIZE 4 75 75
-  FONTBOUNDINGBOX 5 4 0 -1
-  DWIDTH 6 0
-  CHARS 2
-  STARTCHAR T
-  ENCODING 84
-  SWIDTH 500 0
-  BBX 5 1 0 0
-  BITMAP
-  F8
-  ENDCHAR
-  STARTCHAR uni4E2D
-  ENCODING 20013
-  SWIDTH 500 0
-  BBX 5 4 0 -1
-  BITMAP
-  20
-  F8
-  F8
-  20
-  ENDCHAR
-  ENDFONT
+// The rows of its o have bits past the box, and its last glyph is skipped.
+fn latin_bdf() -> Text {
+  bdf_of(full_header("ISO10646", "1", 7), [
+    glyph(' ', 2, "0 0 0 0"),
+    glyph('0', 4, "3 5 0 0", "E0 A0 A0 A0 E0"),
+    glyph('T', 4, "3 5 0 0", "E0 40 40 40 40"),
+    glyph('j', 2, "2 7 -1 -2", "40 00 40 40 40 40 80"),
+    glyph('o', 4, "3 3 0 0", "5f bf 5f"),
+    glyph('—', 10, "9 1 0 2", "FF80"),
+    glyph(none, 4, "1 1 0 0", "80"),
+  ])
+}
 
-  """
+// It's in a later version of the format. It has another T, and one advance for all of its glyphs.
+fn extra_bdf() -> Text {
+  bdf_of(
+    ["FONT extra", "SIZE 4 75 75", "FONTBOUNDINGBOX 5 4 0 -1", "DWIDTH 6 0", "CHARS 2"],
+    [glyph('T', none, "5 1 0 0", "F8"), glyph('中', none, "5 4 0 -1", "20 F8 F8 20")],
+  ).replace("STARTFONT 2.1", "STARTFONT 2.2")
+}
 
 const panel_source = """
   letter 0 // Replaces the imported one.
@@ -37,7 +31,7 @@ const panel_source = """
     ###.
     #.#.
     .#..
-  import bdf/tiny.bdf
+  import bdf/latin.bdf
   import bdf/extra.bdf
   baseline 6
   shape acute
@@ -60,11 +54,11 @@ test "a source builds on two BDFs, and a subset keeps their letters" with scenar
   with_full_font(() => {
     io.make_folders("fonts/bdf")
     write_file("fonts/panel.txt", panel_source)
-    write_file("fonts/bdf/tiny.bdf", tiny_bdf)
-    write_file("fonts/bdf/extra.bdf", extra_bdf.replace("\n", "\r\n"))
+    write_file("fonts/bdf/latin.bdf", latin_bdf())
+    write_file("fonts/bdf/extra.bdf", extra_bdf().replace("\n", "\r\n"))
     write_file("ui.txt", "Tó0中\n")
     expect run_command("build fonts/panel.txt -o panel.font") == CommandResult {
-      stderr: one_skipped("fonts/bdf/tiny.bdf")
+      stderr: one_skipped("fonts/bdf/latin.bdf")
         + "8 characters, 9 glyphs, 1 kerning pair, 233 bytes\n",
     }
 
@@ -89,13 +83,13 @@ test "a source builds on two BDFs, and a subset keeps their letters" with scenar
 test "an import is found from the source's folder, unless it's absolute" with scenarios {
   with_full_font(() => {
     io.make_folders("fonts/mine")
-    write_file("fonts/tiny.bdf", tiny_bdf)
-    write_file("/tmp/tiny.bdf", tiny_bdf)
-    file_details.make_symlink("../tiny.bdf", "fonts/mine/link")
+    write_file("fonts/latin.bdf", latin_bdf())
+    write_file("/tmp/latin.bdf", latin_bdf())
+    file_details.make_symlink("../latin.bdf", "fonts/mine/link")
     (name, found) = each(
-      ("../tiny.bdf", "fonts/mine/../tiny.bdf"),
+      ("../latin.bdf", "fonts/mine/../latin.bdf"),
       ("link", "fonts/mine/link"),
-      ("/tmp/tiny.bdf", "/tmp/tiny.bdf"),
+      ("/tmp/latin.bdf", "/tmp/latin.bdf"),
     )
     write_file("fonts/mine/panel.txt", "import {name}\nimport {name}")
     expect run_command("build fonts/mine/panel.txt -o out").stderr
@@ -119,10 +113,11 @@ test "an import that can't be used is a mistake on its line" with scenarios {
   with_full_font(() => {
     io.make_folders("folder")
     write_file("empty", "")
+    write_file("source.txt", full_source)
     (name, problem) = each(
       ("absent", "no such file or folder"),
       ("folder", "it's a folder"),
-      ("full.txt", "it isn't a BDF, which begins with STARTFONT"),
+      ("source.txt", "it isn't a BDF, which begins with STARTFONT"),
       ("empty", "it isn't a BDF, which begins with STARTFONT"),
     )
     write_file("panel.txt", "height 7\nimport {name}")
@@ -133,35 +128,51 @@ test "an import that can't be used is a mistake on its line" with scenarios {
 
 test "a mistake in an import names its file and line, and nothing is written" with scenarios {
   with_full_font(() => {
-    (part, by, message) = each(
-      ("FF80", "FF", "74: this row has 8 bits, but BBX gives 9"),
-      ("DWIDTH 10", "DWIDTH -1", "71: `—` has an advance of -1, which isn't from 0 to 255"),
-      ("9 1 0 2", "9 1 120 2", "68: `—` has ink more than 127 pixels from its origin"),
+    (part, by, line, message) = each(
+      ("FF80", "FF", "FF", "this row has 8 bits, but BBX gives 9"),
+      (
+        "DWIDTH 10",
+        "DWIDTH -1",
+        "DWIDTH -1 0",
+        "`—` has an advance of -1, which isn't from 0 to 255",
+      ),
+      (
+        "9 1 0 2",
+        "9 1 120 2",
+        "STARTCHAR c8212",
+        "`—` has ink more than 127 pixels from its origin",
+      ),
     )
-    write_file("bad.bdf", tiny_bdf.replace(part, by))
+    bad = latin_bdf().replace(part, by)
+    write_file("bad.bdf", bad)
     write_file("panel.txt", "import bad.bdf\n")
-    expect run_command("build panel.txt -o out") == failure("bad.bdf:{message}")
+    expect run_command("build panel.txt -o out")
+      == failure("bad.bdf:{line_of(bad, line)}: {message}")
     expect read_file("out") is none
   })
 }
 
 test "an import isn't replaced" with scenarios {
   with_full_font(() => {
-    write_file("tiny.bdf", tiny_bdf)
-    write_file("panel.txt", "import tiny.bdf\n")
-    expect run_command("build panel.txt -o ./tiny.bdf") == failure("--out would replace an input")
-    expect read_file("tiny.bdf") == tiny_bdf
+    write_file("latin.bdf", latin_bdf())
+    write_file("panel.txt", "import latin.bdf\n")
+    expect run_command("build panel.txt -o ./latin.bdf") == failure("--out would replace an input")
+    expect read_file("latin.bdf") == latin_bdf()
   })
 }
 
 test "a BDF is built as a source with only that import is" with scenarios {
   with_full_font(() => {
-    write_file("tiny.bdf", concat([tiny_bdf.replace("\n", each("\n", "\r")), "COMMENT ", [0xa9]]))
-    expect run_command("build tiny.bdf -o tiny.font") == CommandResult {
-      stderr: one_skipped("tiny.bdf") + "6 characters, 6 glyphs, 0 kerning pairs, 164 bytes\n",
+    write_file("latin.bdf", concat([
+      latin_bdf().replace("\n", each("\n", "\r")),
+      "COMMENT ",
+      [0xa9],
+    ]))
+    expect run_command("build latin.bdf -o latin.font") == CommandResult {
+      stderr: one_skipped("latin.bdf") + "6 characters, 6 glyphs, 0 kerning pairs, 164 bytes\n",
     }
 
-    expect run_command("render tiny.font --ascii 'T oj—'") == CommandResult {
+    expect run_command("render latin.font --ascii 'T oj—'") == CommandResult {
       stdout: """
         ###.......#...........
         .#....................
@@ -174,9 +185,9 @@ test "a BDF is built as a source with only that import is" with scenarios {
         """,
     }
 
-    write_file("panel.txt", "import tiny.bdf")
+    write_file("panel.txt", "import latin.bdf")
     expect run_command("build panel.txt -o panel.font").exit_code == 0
-    expect read_file_bytes("panel.font") == read_file_bytes("tiny.font")
+    expect read_file_bytes("panel.font") == read_file_bytes("latin.font")
   })
 }
 

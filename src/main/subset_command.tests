@@ -1,5 +1,6 @@
 import crc
 import server/scenarios { CommandResult, read_file_bytes, run_command, write_file }
+import ../sample_bdfs { bdf_of, glyph }
 
 test "a subset draws its strings as the full font does, and has no other letters" with scenarios {
   with_full_font(() => {
@@ -81,28 +82,24 @@ test "an empty file of strings passes missing, and gives an empty subset" with s
   })
 }
 
-// Each letter's code, advance, box and rows. Cyrillic А has a larger box than the other two A's.
-const three_alphabets: List<(Int, Int, Text, Text)> = [
-  (0x27, 2, "1 2 0 3", "80 80"),
-  (0x2c, 2, "1 2 0 -1", "80 80"),
-  (0x30, 5, "3 5 0 0", "40 A0 A0 A0 40"),
-  (0x41, 4, "3 5 0 0", "40 A0 E0 A0 A0"),
-  (0x4f, 4, "3 5 0 0", "40 A0 A0 A0 40"),
-  (0x52, 4, "3 5 0 0", "C0 A0 C0 A0 A0"),
-  (0x391, 4, "3 5 0 0", "40 A0 E0 A0 A0"),
-  (0x410, 4, "5 6 -1 -1", "20 50 70 50 50 00"),
-  (0x41e, 4, "3 5 0 0", "40 A0 A0 A0 40"),
-]
-
 test "a subset stores a BDF's look-alikes once, and build doesn't" with scenarios {
-  var text = "STARTFONT 2.1\nFONTBOUNDINGBOX 5 6 -1 -1\nCHARS 9\n"
-  for (code, advance, box, rows) in three_alphabets {
-    text.add("STARTCHAR uni{code.hex(4)}\nENCODING {code}\nDWIDTH {advance} 0\nBBX {box}\n")
-    text.add("BITMAP\n{rows.replace(" ", "\n")}\nENDCHAR\n")
-  }
+  three_alphabets = bdf_of(
+    ["FONTBOUNDINGBOX 5 6 -1 -1", "CHARS 9"],
+    [
+      glyph('\'', 2, "1 2 0 3", "80 80"),
+      glyph(',', 2, "1 2 0 -1", "80 80"),
+      glyph('0', 5, "3 5 0 0", "40 A0 A0 A0 40"),
+      glyph('A', 4, "3 5 0 0", "40 A0 E0 A0 A0"),
+      glyph('O', 4, "3 5 0 0", "40 A0 A0 A0 40"),
+      glyph('R', 4, "3 5 0 0", "C0 A0 C0 A0 A0"),
+      glyph('\u{391}', 4, "3 5 0 0", "40 A0 E0 A0 A0"),       // Greek A
+      glyph('\u{410}', 4, "5 6 -1 -1", "20 50 70 50 50 00"),  // Cyrillic A, in a larger box
+      glyph('\u{41e}', 4, "3 5 0 0", "40 A0 A0 A0 40"),       // Cyrillic O
+    ],
+  )
 
   with_full_font(() => {
-    write_file("three.bdf", "{text}ENDFONT\n")
+    write_file("three.bdf", three_alphabets)
     write_file("latin.txt", "AO0'R,\n")
     write_file("others.txt", "ΑАО\n")
     write_file("two.txt", "ΑАО\nAO\n")
