@@ -21,7 +21,7 @@ test "a loop of shapes is refused even if no letter uses it" with scenarios {
 }
 
 test "a divider below a blank line is refused, and doesn't become ink" with scenarios {
-  with_full_font(() => {
+  with_machine(() => {
     letters = "height 3\nletter o\n  .#..\n  #.#.\n  .#..\nletter 0\n  use o\n"
     write_file("panel.txt", "{letters}\n// Accents\n##########\nshape acute\n  .#\n")
     expect run_command("build panel.txt -o out") == failure(
@@ -32,7 +32,7 @@ test "a divider below a blank line is refused, and doesn't become ink" with scen
 }
 
 test "a lone CR ends a comment, and a line" with scenarios {
-  with_full_font(() => {
+  with_machine(() => {
     write_file("cr.txt", "height 2\nletter a\n#. // top\r##\n")
     expect run_command("build cr.txt -o cr").exit_code == 0
     expect run_command("render cr --ascii a") == CommandResult { stdout: "#.\n##\n" }
@@ -94,7 +94,7 @@ test "harmless repeats, blank lines, set names and notes are built" with scenari
 
   cyrillic = bdf_of(cyrillic_header, [glyph('П', 4, "3 3 0 0", "E0 A0 A0")])
 
-  with_full_font(() => {
+  with_machine(() => {
     write_file("panel.txt", panel)
     write_file("latin.bdf", "{latin}Notes follow ENDFONT.\n")
     write_file("cyrillic.bdf", cyrillic)
@@ -113,7 +113,7 @@ test "harmless repeats, blank lines, set names and notes are built" with scenari
 
 // `message` begins with the line's number.
 fn expect_bdf_refused(text: Str, message: Str) {
-  with_full_font(() => {
+  with_machine(() => {
     write_file("bad.bdf", text)
     write_file("panel.txt", "import bad.bdf\n")
     expect run_command("build {each("bad.bdf", "panel.txt")} -o out")
@@ -156,7 +156,7 @@ test "a BDF whose lost lines or merge conflict give a glyph two advances is refu
 }
 
 test "a glyph with two boxes is refused even if it's replaced" with scenarios {
-  with_full_font(() => {
+  with_machine(() => {
     write_file("bad.bdf", example_bdf.replace("BBX 3 5 0 0", "BBX 3 5 0 0\nBBX 3 5 0 0"))
     write_file("panel.txt", "import bad.bdf\nletter T\n#")
     expect run_command("build panel.txt -o out")

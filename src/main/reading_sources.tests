@@ -51,7 +51,7 @@ fn one_skipped(name: Str) -> Text {
 }
 
 test "a source builds on two BDFs, and a subset keeps their letters" with scenarios {
-  with_full_font(() => {
+  with_machine(() => {
     io.make_folders("fonts/bdf")
     write_file("fonts/panel.txt", panel_source)
     write_file("fonts/bdf/latin.bdf", latin_bdf())
@@ -81,7 +81,7 @@ test "a source builds on two BDFs, and a subset keeps their letters" with scenar
 }
 
 test "an import is found from the source's folder, unless it's absolute" with scenarios {
-  with_full_font(() => {
+  with_machine(() => {
     io.make_folders("fonts/mine")
     write_file("fonts/latin.bdf", latin_bdf())
     write_file("/tmp/latin.bdf", latin_bdf())
@@ -110,7 +110,7 @@ test "a source that's a link imports from the link's folder" with scenarios {
 }
 
 test "an import that can't be used is a mistake on its line" with scenarios {
-  with_full_font(() => {
+  with_machine(() => {
     io.make_folders("folder")
     write_file("empty", "")
     write_file("source.txt", full_source)
@@ -127,7 +127,7 @@ test "an import that can't be used is a mistake on its line" with scenarios {
 }
 
 test "a mistake in an import names its file and line, and nothing is written" with scenarios {
-  with_full_font(() => {
+  with_machine(() => {
     (part, by, line, message) = each(
       ("FF80", "FF", "FF", "this row has 8 bits, but BBX gives 9"),
       (
@@ -153,7 +153,7 @@ test "a mistake in an import names its file and line, and nothing is written" wi
 }
 
 test "an import isn't replaced" with scenarios {
-  with_full_font(() => {
+  with_machine(() => {
     write_file("latin.bdf", latin_bdf())
     write_file("panel.txt", "import latin.bdf\n")
     expect run_command("build panel.txt -o ./latin.bdf") == failure("--out would replace an input")
@@ -162,7 +162,7 @@ test "an import isn't replaced" with scenarios {
 }
 
 test "a BDF is built as a source with only that import is" with scenarios {
-  with_full_font(() => {
+  with_machine(() => {
     write_file("latin.bdf", concat([
       latin_bdf().replace("\n", each("\n", "\r")),
       "COMMENT ",
@@ -200,7 +200,7 @@ test "a BDF that's built by itself has a bad height reported on its first line" 
 }
 
 test "only a BDF needn't be UTF-8" with scenarios {
-  with_full_font(() => {
+  with_machine(() => {
     write_file("latin1.txt", concat(["height 1 // ", [0xa9]]))
     expect run_command("build latin1.txt -o out") == failure("latin1.txt: it isn't UTF-8 text")
   })

@@ -1,7 +1,7 @@
 import server/scenarios { CommandResult, read_file_bytes, run_command, write_file }
 
 test "an argument keeps a U+FEFF at its start, and a CR at its end" with scenarios {
-  with_full_font(() => {
+  with_machine(() => {
     write_file("odd.txt", "height 1\nletter a\n#.\nletter U+FEFF\n##.\nletter U+D\n###.")
     write_file("empty", "")
     expect run_command("build odd.txt -o odd").exit_code == 0
@@ -70,7 +70,7 @@ test "subset and missing find just the characters that the strings were made of"
     }
   }
 
-  with_full_font(() => {
+  with_machine(() => {
     write_file("odd.txt", "height 1\nletter z{letters}\n#")
     write_file("en", files[0].text(is_file: true))
     write_file("de", files[1].text(is_file: true))

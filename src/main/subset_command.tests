@@ -32,7 +32,7 @@ test "a subset keeps the kerning of the last of 129 left classes" with scenarios
     many.add("letter {code}\n##.\nleft c{n} {code}\nkern c{n} round -1\n")
   }
 
-  with_full_font(() => {
+  with_machine(() => {
     write_file("many.txt", many)
     write_file("many", "")
     write_file("en", "ƀa\n")
@@ -55,7 +55,7 @@ test "subset reports the size of a font that another tool wrote" with scenarios 
     0x80,                                                          // its bitmap
   ]
 
-  with_full_font(() => {
+  with_machine(() => {
     write_file("other", concat([body, crc.crc32(0, body).le_bytes()]))
     write_file("en", "b\n")
     expect run_command("subset other en -o small") == CommandResult {
@@ -98,7 +98,7 @@ test "a subset stores a BDF's look-alikes once, and build doesn't" with scenario
     ],
   )
 
-  with_full_font(() => {
+  with_machine(() => {
     write_file("three.bdf", three_alphabets)
     write_file("latin.txt", "AO0'R,\n")
     write_file("others.txt", "ΑАО\n")
@@ -174,7 +174,7 @@ const accents_source = """
   """
 
 test "a subset stores blank and assembled look-alikes once" with scenarios {
-  with_full_font(() => {
+  with_machine(() => {
     write_file("accents.txt", accents_source)
     write_file("strings.txt", "eе ëё\u{a0}éè\n")
     whole = "8 characters, 10 glyphs, 0 kerning pairs, 241 bytes\n"
