@@ -1,7 +1,7 @@
 #!/bin/sh
 # Takes the example font through every command of the built program, $PROGRAM.
-set -eu
-example=$(dirname "$0")/../example
+. "$(dirname "$0")/helpers.sh"
+example=$tests/../example
 
 "$PROGRAM" build "$example/panel.txt" -o panel.font
 [ "$(cksum < panel.font)" = '2520072188 1946' ]  # As it was before there were imports.
@@ -10,13 +10,7 @@ example=$(dirname "$0")/../example
 
 { cat "$example/en.txt" "$example/fr.txt"; echo 'Tea: 97°C'; } > strings
 "$PROGRAM" missing kettle.font strings
-
-# `render` draws from a subset of its own, so both fonts are compared with pixels from the source.
-LC_ALL=C awk -f "$(dirname "$0")/draw.awk" "$example/panel.txt" strings > source.out
-"$PROGRAM" render panel.font --ascii < strings > full.out
-"$PROGRAM" render kettle.font --ascii < strings > subset.out
-cmp source.out full.out
-cmp source.out subset.out
+expect_pixels "$example/panel.txt" strings panel.font kettle.font
 
 # The é is assembled from two parts, and is kerned to tuck under the T.
 cat > expected <<'END'
@@ -36,16 +30,11 @@ END
 "$PROGRAM" render kettle.font --ascii 'Té' > actual
 diff expected actual
 
-code=0
-"$PROGRAM" missing panel.font "$example/de.txt" > lacking || code=$?
-[ "$code" = 1 ]
+expect_exit 1 "$PROGRAM" missing panel.font "$example/de.txt" > lacking
 [ "$(cut -f 1,2 lacking)" = "$(printf 'U+00DF\tß')" ]
 
 # An argument that isn't UTF-8 is refused, and not drawn as some other character.
-code=0
-"$PROGRAM" render panel.font "$(printf 'caf\351')" 2> error || code=$?
-[ "$code" = 2 ]
-grep -q "isn't UTF-8" error
+expect_refusal "isn't UTF-8" "$PROGRAM" render panel.font "$(printf 'caf\351')"
 
 # README.md's import, whose source is in another folder.
 "$PROGRAM" build "$example/tiny.bdf" -o tiny.font

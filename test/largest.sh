@@ -1,7 +1,6 @@
 #!/bin/sh
 # Runs the built program, $PROGRAM, on fonts with as many glyphs and classes as a file can hold.
-set -eu
-export LC_ALL=C
+. "$(dirname "$0")/helpers.sh"
 
 # 65,535 letters of 16 by 16 pixels, from U+10000 on. Every third is assembled from two others.
 awk 'BEGIN {
@@ -21,26 +20,13 @@ awk 'BEGIN {
   for (a = 0; a < 255; a++) for (b = 0; b < 255; b++) printf "kern c%d c%d %d\n", a, b, (a + b) % 5 - 2
 }' > wide.txt
 
-# Every eleventh letter in UTF-8, twenty to a line.
-awk 'BEGIN {
-  for (n = 0; n < 65535; n += 11) {
-    printf "%c%c%c%c", 240, 144 + int(n / 4096), 128 + int(n / 64) % 64, 128 + n % 64
-    if (n % 220 == 0) print ""
-  }
-}' > strings
-
+print_letters 11 > strings
 "$PROGRAM" build wide.txt -o wide.font 2> summary
 grep -q '^65,535 characters, 65,535 glyphs' summary
 [ "$(cksum < wide.font)" = '3482332171 2555381' ]  # As it was before there were imports.
 "$PROGRAM" subset wide.font strings -o narrow.font
 "$PROGRAM" missing narrow.font strings
-
-# `render` draws from a subset of its own, so both fonts are compared with pixels from the source.
-awk -f "$(dirname "$0")/draw.awk" wide.txt strings > source.out
-"$PROGRAM" render wide.font --ascii < strings > full.out
-"$PROGRAM" render narrow.font --ascii < strings > subset.out
-cmp source.out full.out
-cmp source.out subset.out
+expect_pixels wide.txt strings wide.font narrow.font
 
 # A BDF of as many letters, in boxes of many sizes and places, and a source that draws the same.
 awk 'BEGIN {
@@ -68,19 +54,15 @@ grep -q '^65,535 characters, 65,535 glyphs' summary
 "$PROGRAM" build drawn.txt -o drawn.font
 cmp drawn.font imported.font
 "$PROGRAM" subset imported.font strings -o narrow.font
-awk -f "$(dirname "$0")/draw.awk" drawn.txt strings > source.out
-"$PROGRAM" render narrow.font --ascii < strings > subset.out
-cmp source.out subset.out
+expect_pixels drawn.txt strings narrow.font
 
 # A replaced glyph leaves room for its replacement, but one more letter is too many.
 printf 'import wide.bdf\nimport wide.bdf\nletter U+10000\n#\n' > replaced.txt
 "$PROGRAM" build replaced.txt -o replaced.font
 printf 'import wide.bdf\nletter a\n#\n' > crowded.txt
-code=0
-"$PROGRAM" build crowded.txt -o crowded.font 2> error || code=$?
-[ "$code" = 2 ]
 last=$(grep -n STARTCHAR wide.bdf | tail -n 1 | cut -d : -f 1)
-grep -q "^bitfont: wide.bdf:$last: .* is past the 65535 glyphs" error
+expect_refusal "^bitfont: wide.bdf:$last: .* is past the 65535 glyphs" \
+  "$PROGRAM" build crowded.txt -o crowded.font
 [ ! -e crowded.font ]
 
 # One letter whose only ink is 65,534 parts down. Each shape uses the next one twice.
@@ -100,10 +82,7 @@ cmp deep.font deep-subset.font
 [ "$("$PROGRAM" render deep-subset.font --ascii a)" = '#.#' ]
 
 chain 'use a' > loop.txt
-code=0
-"$PROGRAM" build loop.txt -o loop.font 2> error || code=$?
-[ "$code" = 2 ]
-grep -q 'is assembled from itself' error
+expect_refusal 'is assembled from itself' "$PROGRAM" build loop.txt -o loop.font
 [ ! -e loop.font ]
 
 # 65,000 large letters of twelve strokes each. Assembling them all takes over a minute, and a sample
@@ -119,6 +98,7 @@ awk 'BEGIN {
 }' > strokes.txt
 
 "$PROGRAM" build strokes.txt -o strokes.font
-timeout 10 "$PROGRAM" render strokes.font --ascii "$(printf '\360\220\200\200')" > sample.out
+first_letter=$(print_letters 65535)
+timeout 10 "$PROGRAM" render strokes.font --ascii "$first_letter" > sample.out
 [ "$(grep -c '^#\{107\}$' sample.out)" = 96 ]
 [ "$(grep -c '^\.\{107\}$' sample.out)" = 32 ]

@@ -1,7 +1,6 @@
 #!/bin/sh
 # Runs the built program, $PROGRAM, on the largest fonts of look-alikes, and keeps every letter.
-set -eu
-export LC_ALL=C
+. "$(dirname "$0")/helpers.sh"
 
 # Checks that the subset of source $1 has $2 glyphs, is made quickly, and is its own subset.
 check() {
@@ -12,20 +11,7 @@ check() {
   cmp small.font again.font
 }
 
-# Compares the last subset's pixels with those of source $1.
-check_pixels() {
-  awk -f "$(dirname "$0")/draw.awk" "$1" strings > source.out
-  "$PROGRAM" render small.font --ascii < strings > subset.out
-  cmp source.out subset.out
-}
-
-# 65,535 letters from U+10000 on, in UTF-8, twenty to a line.
-awk 'BEGIN {
-  for (n = 0; n < 65535; n++) {
-    printf "%c%c%c%c", 240, 144 + int(n / 4096), 128 + int(n / 64) % 64, 128 + n % 64
-    if (n % 20 == 19) print ""
-  }
-}' > strings
+print_letters 1 > strings
 
 # Each letter is a row of the bits of its number, modulo $1.
 numbered() {
@@ -46,7 +32,7 @@ numbered 1 > letters.txt
 check letters.txt 1
 numbered 21845 > letters.txt
 check letters.txt 21,845
-check_pixels letters.txt
+expect_pixels letters.txt strings small.font
 
 # All the letters look alike, and each pair of classes has one. Each side has $1 ways to be kerned.
 kerned() {
@@ -64,10 +50,10 @@ kerned() {
 
 kerned 255 > letters.txt
 check letters.txt 65,025
-check_pixels letters.txt
+expect_pixels letters.txt strings small.font
 kerned 7 > letters.txt
 check letters.txt 49
-check_pixels letters.txt
+expect_pixels letters.txt strings small.font
 
 # Two letters whose only ink is 32,766 parts down. Each shape uses the next one twice.
 chains() {

@@ -1,6 +1,6 @@
 #!/bin/sh
 # Gives the built program, $PROGRAM, the kinds of --out that a simulated machine doesn't have.
-set -eu
+. "$(dirname "$0")/helpers.sh"
 
 printf 'height 1\nletter a\n#\n' > source
 "$PROGRAM" build source -o font 2> summary
@@ -26,19 +26,13 @@ done
 ln -s log link
 for out in log link; do
   cp notes log
-  code=0
-  "$PROGRAM" build source -o $out >> log 2> error || code=$?
-  [ "$code" = 2 ]
-  grep -q "^bitfont: $out: .* isn't a font" error
+  expect_refusal "^bitfont: $out: .* isn't a font" "$PROGRAM" build source -o $out >> log
   cmp notes log
 done
 
 # So is a file that only appears while the source is being read.
 mkfifo slow
 timeout 20 sh -c 'exec > slow; cp notes late; cat source' &
-code=0
-timeout 20 "$PROGRAM" build slow -o late 2> error || code=$?
+expect_refusal "isn't a font" timeout 20 "$PROGRAM" build slow -o late
 wait
-[ "$code" = 2 ]
-grep -q "isn't a font" error
 cmp notes late
