@@ -1,24 +1,51 @@
 # bitfont
 
-Builds binary bitmap fonts for small displays, and cuts them down to the characters that a product
-needs, with their accents and kerning intact.
+A small display has room for only the letters that its screens use. `bitfont` builds a binary bitmap
+font from letters that you draw as text, or from a BDF font. Then it cuts that font down to the
+characters in your product's strings, and keeps their accents and kerning intact.
 
-Build it with `stet build`, which writes tmp/main. Then try the example:
+## A first run
 
-    cp tmp/main tmp/bitfont && PATH="$PWD/tmp:$PATH"
-    bitfont build example/panel.txt -o tmp/panel.font
-    bitfont subset tmp/panel.font example/en.txt example/fr.txt --keep 0123456789 -o tmp/kettle.font
-    bitfont render tmp/kettle.font 'Thé prêt'
-    bitfont missing tmp/panel.font example/de.txt
+Build the program in this folder, and put it on your PATH:
 
+    stet build && cp tmp/main tmp/bitfont && PATH="$PWD/tmp:$PATH"
+
+First compile the example's drawings into a full font. Below, `$` marks what you type.
+
+```console
+$ bitfont build example/panel.txt -o tmp/panel.font
+93 characters, 94 glyphs, 4 kerning pairs, 1,946 bytes
 ```
+
+Then cut it down to a kettle's English and French strings, and the digits. This is the font to ship.
+
+```console
+$ bitfont subset tmp/panel.font example/en.txt example/fr.txt --keep 0123456789 -o tmp/kettle.font
+from  93 characters, 94 glyphs, 4 kerning pairs, 1,946 bytes
+to    30 characters, 35 glyphs, 1 kerning pair, 722 bytes
+```
+
+You can see how a string will look in it:
+
+```console
+$ bitfont render tmp/kettle.font 'Thé prêt'
+
 ▄▄▄▄▄ ▄     ▄▀               ▄▀▀▄
   █   █▄▄   ▄▄     ▄▄▄  ▄ ▄▄  ▄▄  ▄█▄
   █   █  █ █▄▄█    █  █ █▀   █▄▄█  █
   █   █  █ ▀▄▄▄    █▄▄▀ █    ▀▄▄▄  ▀▄
                    █
+```
+
+Before you add a language, check whether the full font has its characters. This one lacks the ß on
+line 2 of the German strings:
+
+```console
+$ bitfont missing tmp/panel.font example/de.txt
 U+00DF	ß	example/de.txt:2
 ```
+
+## Commands
 
 | Command | What it does |
 |-|-|
@@ -137,13 +164,12 @@ A source can import the letters of BDF fonts, and add its own. This is example/i
     right round o
     kern overhang round -1
 
-Try it, and build the BDF by itself, which is the same as a source with only that import:
+Build it, and draw some imported letters beside its own:
 
-    bitfont build example/icons.txt -o tmp/icons.font
-    bitfont render tmp/icons.font --ascii 'Tojó ♥'
-    bitfont build example/tiny.bdf -o tmp/tiny.font
-
-```
+```console
+$ bitfont build example/icons.txt -o tmp/icons.font
+6 characters, 7 glyphs, 1 kerning pair, 185 bytes
+$ bitfont render tmp/icons.font --ascii 'Tojó ♥'
 ...........#.........
 ###....#..#..........
 .#.............##.##.
@@ -152,6 +178,13 @@ Try it, and build the BDF by itself, which is the same as a source with only tha
 .#..#..#..#......#...
 .......#.............
 ......#..............
+```
+
+You can also build a BDF by itself, which is the same as a source with only that import:
+
+```console
+$ bitfont build example/tiny.bdf -o tmp/tiny.font
+4 characters, 4 glyphs, 0 kerning pairs, 116 bytes
 ```
 
 - `import FILE` takes one word. Unless it's absolute, it's found from the source's folder. A file that
