@@ -234,76 +234,37 @@ A BDF that has lost some lines isn't noticed if what remains is well formed.
 
 ## What's proved, and what's tested
 
-The proofs about letters cover the work between reading and writing. Parsing a source or a BDF,
-reading a font file correctly, splitting your strings into lines, and printing or writing the result
-are only tested, except where this page says otherwise.
+The compiler proves these rules for every input. The proofs about letters begin once a source, a font
+or your strings have been parsed, and end before the result is written or printed.
 
-Proved of a subset:
-- It has just those characters of your STRINGS files and `--keep`s that the full font has.
-- Any text made of them has the same pixels and width in both fonts, in a picture of the same size.
-- Making it and drawing such a text always finish without a crash, given enough memory and a line of
-  at most 2^40 characters.
-- Two letters that differ in a pixel, or in their advance, never share a glyph.
-- Each kept letter has all of its parts, however deep, with the same pixels in the same places.
-- It has no glyph that isn't a kept letter or a part of one, however indirectly.
-- Each of its kerning classes has a kept letter in it, and changes the spacing of some pair.
+- **A subset draws as the full font does.** It has just those characters of your strings and `--keep`s
+  that the full font has, and any text made of them has the same pixels and width in both. Each letter
+  keeps all of its parts, and letters that differ in a pixel or an advance never share a glyph.
+- **A subset has nothing spare.** Each glyph is a kept letter or a part of one, and each kerning class
+  changes the spacing of some pair.
+- **No lacking character is overlooked.** `subset` warns of, and `missing` lists, just the characters
+  of your strings that the font lacks.
+- **`build` makes the font that you described.** It has just the letters that you drew or imported,
+  with their pixels, advances and kerning and the line's height, as src/source_meaning.stet defines
+  them. Nothing in it is assembled from itself, and no bitmap has a blank edge.
+- **Some damaged inputs are never built.** A BDF is refused if no line's first word is ENDFONT, if two
+  lines' first words end in STARTFONT, or if a glyph has a second ENCODING, DWIDTH or BBX. A source is
+  refused if a blank line separates a row from its letter or shape.
+- **The renderer lights the right pixels** for any text that the font can draw, as src/meaning.stet
+  defines them. Cutting a font down and drawing such a text finish without a crash, given enough
+  memory and at most 2^40 characters in a line. No file, however damaged, crashes the font reader.
+- **Only `--out` is written,** after a check that it's none of the inputs or imports. A regular file is
+  first checked to be empty or to begin with `BFNT`, unless it's named as standard output or standard
+  error. It isn't locked, so what another program writes there during the save is lost.
 
-Proved of lacking characters:
-- `subset` warns of, and `missing` lists, each character of your strings that the font lacks, and no
-  other.
+That a font's bytes read back as the same font isn't proved, but is checked before every save.
 
-Proved of a font that `build` makes (src/source_meaning.stet has the exact rules):
-- It has just the letters that the source defines or imports.
-- Each letter of your own has the pixels of its rows and parts, in place, and the advance that you
-  gave it.
-- Each other letter has the pixels and advance of the first import that has it, on the baseline. It
-  has them in any subset that keeps it too.
-- Each pair of letters has the kerning that you gave it.
-- The line's height is the one that's given, or else the baseline plus the first import's descent.
-- Cropping loses no pixel, moves none, and leaves no blank edge.
-- Nothing in it is assembled from itself, even a shape that no letter uses.
-- Each BDF that it comes from has a line whose first word is ENDFONT, and no second line whose first
-  word ends in STARTFONT. No glyph above that ENDFONT has a second ENCODING, DWIDTH or BBX.
-- Its source has no row of pixels that a blank line separates from its `letter` or `shape` line.
+Everything else is only tested. That includes the rest of parsing sources and BDFs, that valid ones are
+built without a crash, reading and writing font files, and refusing damaged ones. It includes that
+look-alikes share a glyph wherever they can, that a subset is never larger than the full font, and that
+cutting it again changes nothing. Splitting strings into lines, options, messages, exit codes and
+printing are only tested too, as is that a crash or a failing disk leaves the old font or the new one.
 
-Proved of any font:
-- No glyph is assembled from itself, or has a part that doesn't exist.
-- For text that it can draw, the renderer lights exactly the pixels that src/meaning.stet defines:
-  each letter's drawing and parts, placed by the advances and the kerning.
-- No file, however damaged, crashes the font reader.
-
-Proved of saving:
-- `build` and `subset` write only to `--out`, after checking that it's none of their inputs or imports.
-- Before a regular file is replaced, it's checked to be empty or to begin with `BFNT`. Standard output
-  and standard error aren't checked, and recognizing their names is only tested. The file isn't
-  locked, so what another program writes there during the save is lost.
-- Before every save, the font is turned into bytes and read back, and the run stops if it comes back
-  different. So that round trip is checked on every run, and isn't proved. That those same bytes then
-  reach the file is only tested.
-
-Only tested:
-- The rest of parsing a source, that a valid one is accepted, that compiling doesn't crash, and the message for
-  each mistake. Generated fonts are taken from source to subset and compared with a plain model, with
-  sizes, offsets, advances and kerning up to their limits. Line endings are tried in generated mixes.
-- The rest of parsing a BDF, that a valid one is accepted, its other refusals, its warning, finding it
-  from the source's folder, and that a replaced glyph takes no room and has no limits. Generated BDFs
-  are compared with a plain model, and are cut off at generated places. Generated headers try each way
-  to name a character set or to be gray. A BDF of 65,535 letters gives the same file as a source that
-  draws them.
-- That a source with no import gives the file that it gave before there were imports, by the checksums
-  of two fonts.
-- The file's layout. A second reader, written from FORMAT.md in src/firmware.tests, draws from the
-  bytes of those fonts, and of ones with the most glyphs, parts and classes.
-- That the built program draws a full font and its subset alike. Both are compared with pixels that
-  test/draw.awk works out from the source, for the example and for a font with the most glyphs and
-  classes.
-- That look-alikes share a glyph wherever they can, that other glyphs with the same ink don't, and that
-  subsetting a subset again gives the same file. Generated fonts that are full of look-alikes are
-  compared with the model, and fonts of 65,535 letters are cut under a time limit.
-- That a damaged file is refused, and that a subset's file is never larger than the full font's.
-- Splitting files and arguments into lines, and printing warnings, lists and pixels. These are tried
-  on generated input too.
-- The `render` command around the renderer: telling its text from its options, reading it, its
-  warning, and the box for a lacking character.
-- Options, exit codes and writing the file, be it a link, a pipe or a stream, and that a crash or a
-  failing disk leaves the old font or the new one.
+The tests compare generated fonts with plain models, and draw from their files with a second reader
+that was written from FORMAT.md. The scripts in test/ run the built program on this page's examples and
+on fonts of 65,535 glyphs. To check it all, run `stet prove` and then `stet test --scripts`.
