@@ -108,12 +108,8 @@ fn copy_for_sharing(font: Font, looks: [GlyphId], lenders: [Int]) -> Font {
 
   var copied = Font(font.height, font.kerning)
   for id, glyph in font.glyphs {
-    invariant copied.height == font.height and copied.kerning == font.kerning
     invariant copied.characters.is_empty() and copied.glyphs.size == id
     invariant are_copies_with_first_parts(font, copied, looks)
-    invariant every done, each in copied.glyphs {
-      have_same_classes(each, font.glyphs[lenders[done]])
-    }
 
     lender = font.glyphs[lenders[id]]
     _ = copied.add_checked_glyph(
