@@ -240,7 +240,7 @@ or your strings have been parsed, and end before the result is written or printe
 - **A subset draws as the full font does.** It has just those characters of your strings and `--keep`s
   that the full font has, and any text made of them has the same pixels and width in both. Each letter
   keeps all of its parts, and letters that differ in a pixel or an advance never share a glyph.
-- **A subset has nothing spare.** Each glyph is a kept letter or a part of one, and each kerning class
+- **A subset has nothing unused.** Each glyph is a kept letter or a part of one, and each kerning class
   changes the spacing of some pair.
 - **No lacking character is overlooked.** `subset` warns of, and `missing` lists, just the characters
   of your strings that the font lacks.
@@ -248,14 +248,15 @@ or your strings have been parsed, and end before the result is written or printe
   with their pixels, advances and kerning and the line's height, as src/source_meaning.stet defines
   them. Nothing in it is assembled from itself, and no bitmap has a blank edge.
 - **Some damaged inputs are never built.** A BDF is refused if no line's first word is ENDFONT, if two
-  lines' first words end in STARTFONT, or if a glyph has a second ENCODING, DWIDTH or BBX. A source is
-  refused if a blank line separates a row from its letter or shape.
+  lines' first words end in STARTFONT, or if a glyph above ENDFONT has a second ENCODING, DWIDTH or
+  BBX. A source is refused if a blank line separates a row from its letter or shape.
 - **The renderer lights the right pixels** for any text that the font can draw, as src/meaning.stet
   defines them. Cutting a font down and drawing such a text finish without a crash, given enough
   memory and at most 2^40 characters in a line. No file, however damaged, crashes the font reader.
 - **Only `--out` is written,** after a check that it's none of the inputs or imports. A regular file is
   first checked to be empty or to begin with `BFNT`, unless it's named as standard output or standard
-  error. It isn't locked, so what another program writes there during the save is lost.
+  error, whose names are only tested. It isn't locked, so what another program writes there during the
+  save is lost.
 
 That a font's bytes read back as the same font isn't proved, but is checked before every save.
 
